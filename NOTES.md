@@ -1,0 +1,17 @@
+# Notes
+
+## Open questions about the spec
+- **A file is opened for reading and writing, and then only read. Is writing granted?** No. That open needs only `read`, and each write through the handle needs `write`, which keeps both rules 1 and 2. An open that truncates, or that's for writing alone, needs `write` at once.
+- **How many files are "enough"?** Three, unless `--widen-at` says otherwise. They're counted over all the training runs, and separately for each kind of access.
+- **Does "a whole folder" take in its subfolders?** No. Each folder has to earn its own rule.
+- **Does running three programs in /bin allow all of /bin?** No. Programs are always listed one by one, since that folder is likely to hold a shell.
+- **Does a refusal stop the new run?** No. The run goes on as if there were no policy, so that one check shows all that it would have had refused.
+
+## Rules that must always hold
+1. Every call that succeeded in my training runs is allowed by the policy.
+2. If the tool only read something, the policy doesn't let it write there.
+3. A whole folder is allowed only if enough different files in it were used in that way.
+4. Every rule has a successful call behind it. Trying something and failing earns nothing.
+5. A call through a handle is charged to the file that the handle really leads to, however it was duplicated or inherited.
+6. The policy that I read is the one that's checked: no file name or spelling of a path can slip in a rule or get around one, and the decision tree allows just what the rules do.
+7. A simulated program can't touch my real files or network.
