@@ -1,0 +1,39 @@
+// What a policy means: the permissions that calls need, and the rules that grant them.
+import ./names
+
+// The kinds of access. None of them implies another. `widens` is whether the recorder may turn a
+// few such uses into a rule for their folder, which it does only for the use of plain files.
+pub table Access | widens: Bool {
+  call           | false
+  exec           | false
+  connect        | false
+  chdir          | false
+  list           | false
+  stat           | true
+  read           | true
+  write          | true
+  create         | true
+  delete         | true
+  mkdir          | false
+  rmdir          | false
+}
+
+// One permission that a call needs. The target is a resolved path, a network address, the name of
+// a call, "pipe" or "console".
+pub data Need { access: Access, target: List<u8> }
+
+// A rule is for one target, or for all that's directly in a folder.
+pub type Scope = exact | folder
+
+// A folder's target ends in a slash.
+pub data Rule { access: Access, target: List<u8>, scope: Scope }
+
+pub fn Rule.covers(self, need: Need) -> Bool {
+  @access == need.access and match @scope {
+    :exact => need.target == @target
+    :folder => names.folder_of(need.target) == @target[..]
+  }
+}
+
+// This defines what a list of rules allows. The decision tree gives the same answers faster.
+pub fn allows(rules: [Rule], need: Need) -> Bool { rules.any(rule => rule.covers(need)) }
