@@ -1,4 +1,4 @@
-// Short ways to write needs and rules in tests.
+// Short ways to write needs and rules in tests, and small needs to generate.
 import ./policy { Access, Need, Rule }
 
 pub fn need(access: Access, target: Str) -> Need { Need { access, target: target.bytes } }
@@ -9,4 +9,39 @@ pub fn exact(access: Access, target: Str) -> Rule {
 
 pub fn folder(access: Access, target: Str) -> Rule {
   Rule { access, target: target.bytes, scope: :folder }
+}
+
+// There are few of these, so that generated needs often share a folder or the start of a name.
+pub table Use | access: Access {
+  reading     | :read
+  writing     | :write
+  running     | :exec
+}
+
+pub table Place | text: Str {
+  root          | "/"
+  a             | "/a/"
+  ab            | "/ab/"
+  below_a       | "/a/a/"
+  no_path       | ""
+}
+
+pub table Name | text: Str {
+  a            | "a"
+  ab           | "ab"
+  abc          | "abc"
+  b            | "b"
+  star         | "*"
+}
+
+pub data Sample { use: Use, place: Place, name: Name }
+
+pub fn Sample.need(self) -> Need { need(@use.access, @place.text + @name.text) }
+
+pub fn all_samples() -> List<Sample> {
+  Use.all.flat_map(use => Place.all.flat_map(place => Name.all.map(name => Sample {
+    use,
+    place,
+    name,
+  })))
 }

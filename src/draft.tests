@@ -1,0 +1,32 @@
+import ./samples { Name, Sample, all_samples, exact, folder, need }
+
+fn rules_for(needs: [Need]) -> List<Rule> { draft(Set.of(needs), 3).keys() }
+
+test "the third file widens a folder" {
+  needs = [need(:read, "/src/a"), need(:read, "/src/b"), need(:read, "/src/c")]
+  expect rules_for(needs[..2]) == [exact(:read, "/src/a"), exact(:read, "/src/b")]
+  expect rules_for(needs) == [folder(:read, "/src/")]
+}
+
+test "files that were read don't help to widen a write" {
+  needs = ["/a", "/b", "/c"].map(path => need(:read, path)) + [need(:write, "/a")]
+  expect rules_for(needs) == [folder(:read, "/"), exact(:write, "/a")]
+}
+
+test "programs, folders and files in different subfolders stay listed one by one" {
+  expect rules_for(["/bin/a", "/bin/b", "/bin/c"].map(path => need(:exec, path))).size == 3
+  expect rules_for(["/usr", "/etc", "/home"].map(path => need(:list, path))).size == 3
+  expect rules_for(["/s/a/x", "/s/b/x", "/s/c/x"].map(path => need(:read, path))).size == 3
+}
+
+test "a draft allows just what was used, and the rest of a busy folder" (used: List<Sample>) {
+  for threshold in 2..=3 {
+    rules = draft(Set.of(used.map(sample => sample.need())), threshold).keys()
+    for asked in all_samples() {
+      files_used = Name.all.count(name => used.has(Sample { ..asked, name }))
+      can_widen = asked.use != :running and asked.place != :no_path
+      expected = used.has(asked) or (can_widen and files_used >= threshold)
+      expect policy.allows(rules, asked.need()) == expected
+    }
+  }
+}
