@@ -1,0 +1,118 @@
+// The simulated machine's disk, which is only in memory. Every path here is a resolved one.
+import idmap { Id, IdMap }
+import ./calls { Errno, Flags }
+
+// A file lasts as long as it has a name or is open, and `holders` counts both.
+pub type File { bytes: List<u8> = [], holders: Size = 1 }
+
+pub type Disk {
+  folders: Map<List<u8>, Set<List<u8>>>,  // The names in each folder, by its path.
+  file_ids: Map<List<u8>, Id<File>> = Map(),
+  files: IdMap<File> = IdMap(),
+}
+
+pub fn Disk.new() -> Disk { Disk { folders: Map.of_pairs([(copy "/".bytes, Set())]) } }
+
+// Returns a path's folder and its last name.
+fn split(path: [u8]) -> ([u8], [u8]) {
+  slash = path.find_last('/') else panic("a resolved path starts with a slash")
+  (path[..max(slash, 1)], path[slash + 1..])
+}
+
+pub fn Disk.find_file(self, path: [u8]) -> Id<File> {
+  @file_ids.get(path) else fail if @folders.has(path) { Errno.is_folder } else { Errno.missing }
+}
+
+pub fn Disk.names_in(self, path: [u8]) -> read Set<List<u8>> {
+  @folders.get(path) else fail if @file_ids.has(path) { Errno.not_folder } else { Errno.missing }
+}
+
+pub fn Disk.contents(self, id: Id<File>) -> [u8] { @files.at(id).bytes }
+
+// The caller has to `release` the file when it's closed.
+pub fn Disk.open(edit self, path: [u8], flags: Flags) -> Id<File> {
+  if flags.has(:exclusive) or (flags.has(:create) and not @has(path)) {
+    @add_name(path)
+    @file_ids[path] = @files.add(File {})
+  }
+
+  id = @find_file(path)
+  edit file = @files.at(id)
+  file.holders += 1
+  if flags.has(:truncate) { file.bytes = [] }
+  id
+}
+
+pub fn Disk.release(edit self, id: Id<File>) {
+  @files.at(id).holders -= 1
+  if @files.at(id).holders == 0 { _ = @files.remove(id) }
+}
+
+// If `offset` is past the end, the gap is filled with zeros.
+pub fn Disk.write(edit self, id: Id<File>, offset: Size, bytes: [u8]) {
+  if bytes.is_empty() { return }
+  end = offset + bytes.size
+  if end > calls.max_result { fail Errno.too_long }  // stat couldn't report such a size.
+
+  edit file = @files.at(id)
+  if end > file.bytes.size { file.bytes.grow_to(end, 0) }
+  file.bytes[offset..end].copy_from(bytes)
+}
+
+pub fn Disk.unlink(edit self, path: [u8]) {
+  @release(@find_file(path))
+  @file_ids.swap_remove(path)
+  @remove_name(path)
+}
+
+// Moves a file, and replaces any file that's at `target`. Folders can't be moved.
+pub fn Disk.rename(edit self, source: [u8], target: [u8]) {
+  id = @find_file(source)
+  if source == target { return }
+  if @has(target) { @unlink(target) }
+  @add_name(target)
+  @file_ids[target] = id
+  @file_ids.swap_remove(source)
+  @remove_name(source)
+}
+
+pub fn Disk.make_folder(edit self, path: [u8]) {
+  @add_name(path)
+  @folders[path] = Set()
+}
+
+pub fn Disk.remove_folder(edit self, path: [u8]) {
+  if not @names_in(path).is_empty() or path == "/".bytes { fail Errno.not_empty }
+  @folders.swap_remove(path)
+  @remove_name(path)
+}
+
+// Makes a folder, and those above it, unless they're there already.
+pub fn Disk.install_folder(edit self, path: [u8]) {
+  for end in 2..=path.size {
+    is_whole_name = end == path.size or path[end] == '/'
+    if is_whole_name and not @folders.has(path[..end]) { @make_folder(path[..end]) }
+  }
+}
+
+// Adds or replaces a file, and makes the folders that it needs.
+pub fn Disk.install_file(edit self, path: [u8], bytes: [u8]) {
+  @install_folder(split(path).0)
+  id = @open(path, Flags { bits: calls.Flag.create.bit | calls.Flag.truncate.bit })
+  @write(id, 0, bytes)
+  @release(id)
+}
+
+fn Disk.has(self, path: [u8]) -> Bool { @file_ids.has(path) or @folders.has(path) }
+
+fn Disk.add_name(edit self, path: [u8]) {
+  if @has(path) { fail Errno.exists }
+  (folder, name) = split(path)
+  _ = @names_in(folder)  // This fails unless it's a folder.
+  @folders[folder].add(name)
+}
+
+fn Disk.remove_name(edit self, path: [u8]) {
+  (folder, name) = split(path)
+  @folders[folder].swap_remove(name)
+}
