@@ -14,13 +14,17 @@ pub fn each_statement(
   for index, line in lines { parse_line(line, first_line + index, parse) }
 }
 
-pub fn parse_line(line: Str, number: Int, parse: fn(edit Scanner) fails scan.ParseError) {
+pub fn parse_line(
+  line: Str,
+  number: Int,
+  parse: fn(edit Scanner) fails scan.ParseError | SyntaxError,
+) {
   var input = scan.new(line, scan.Comments { line: "#" })
   if input.skip_to_token() is none { return }
   {
     parse(edit input)
     input.expect_end()
-  } catch e {
+  } catch scan.ParseError(e) {
     fail SyntaxError { line: number, message: e.message }
   }
 }

@@ -1,0 +1,24 @@
+test "a later file replaces an earlier one, and folders are made as needed" {
+  var machine = Machine {}
+  machine.load("file /a/b/c \"a long text\"\nprogram /bin/x # Does nothing\n  ret\nend\nfolder /a")
+  machine.load("file \"/a/b/../b/c\" \"new\"\nserver 1.2.3.4:5 \"hi\"")
+  expect machine.disk.contents(machine.disk.find_file("/a/b/c")) == "new".bytes
+  expect machine.servers["1.2.3.4:5"] == "hi".bytes
+  expect machine.program("/bin/x") == assembler.assemble(["ret"])
+  expect machine.program("/a/b/c") fails :not_program
+}
+
+fn mistake(text: Str) -> Text {
+  var machine = Machine {}
+  machine.load(text) catch e { return "{e.line}: {e.message}" }
+  "none"
+}
+
+test mistake {
+  "link /a"                       => "1: expected folder, file, server or program"
+  "folder tmp"                    => "1: expected an absolute path"
+  "file /a \"\"\nfolder /a/b"     => "2: a file and a folder would have the same name"
+  "server example.org \"\""       => "1: expected an address like 10.0.0.7:443"
+  "\nprogram /x\nret"             => "2: the program has no 'end'"
+  "\nprogram /x\nret\npop 1\nend" => "4: expected a register"
+}
