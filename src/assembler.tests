@@ -1,5 +1,4 @@
 import ./cpu { Cpu }
-import ./syntax { SyntaxError }
 
 // Runs a program up to its first trap, and decodes the call.
 fn first_call(source: Str) -> calls.Request {
