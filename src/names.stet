@@ -31,3 +31,9 @@ pub fn folder_of(path: [u8]) -> [u8]? {
   end = (try path.find_last('/')) + 1
   if end < path.size { path[..end] } else { none }
 }
+
+const plain_bytes = ascii_set_where(c => c.is_letter() or c.is_digit() or "/._-+=@:~".has(c))
+
+// Writes a name as one word, with %XX for any unusual byte. So a name can't pass for a wildcard, a
+// comment or another line of a policy, and can't send control codes to a terminal.
+pub fn show(name: [u8]) -> Text { name.percent_encode(plain_bytes) }

@@ -24,3 +24,4 @@ test "a resolved path has one spelling" (pieces: List<Piece>) {
 expect folder_of("/usr/include/a.h") == "/usr/include/".bytes
 expect folder_of("/a") == "/".bytes
 expect folder_of("/") is none and folder_of("pipe") is none
+expect show("/a b/*#%\n.c") == "/a%20b/%2A%23%25%0A.c"
