@@ -1,0 +1,27 @@
+import ./programs { machine_with, main_command }
+
+// What the program's last call needs.
+fn needed(source: Str) -> Text {
+  var last = List<Need>()
+  _ = tracer.run(machine_with(source, `server 1.2.3.4:5 ""`), main_command(), 1000, traced => {
+    if traced is :call(call) { last = of(call.request, call.origin) }
+  })
+
+  last.map(need => "{need.access} {need.target.utf8_lossy()}").join(", ")
+}
+
+test needed {
+  `sys open, "a", READ`                           => "read /a"
+  `sys open, "a", READ|WRITE`                     => "read /a"
+  `sys open, "a", READ|WRITE|TRUNCATE`            => "read /a, write /a"
+  `sys open, "b", WRITE|CREATE`                   => "write /b, create /b"
+  `sys open, "a", READ|WRITE; sys write, 3, 0, 1` => "write /a"
+  `sys rename, "a", "b"`                          => "read /a, delete /a, write /b, create /b"
+  `sys unlink, "x/../a"`                          => "delete /a"
+  `sys pipe, buffer; sys write, 4, 0, 1`          => "write pipe"
+  `sys read, 0, buffer, 1`                        => "read console"
+  `sys read, 9, buffer, 1`                        => "call invalid"
+  `trap 99`                                       => "call invalid"
+}
+
+expect needed(`sys connect, "\x01\x02\x03\x04\x00\x05"; sys write, 3, 0, 1`) == "connect 1.2.3.4:5"
