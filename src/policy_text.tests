@@ -1,0 +1,47 @@
+import ./samples { exact, folder }
+
+test "a policy has rules, comments and blank lines" {
+  text = "# Draft\nread /src/*  # 3 files\n\n  write pipe\r\ncall fork\nconnect 1.2.3.4:5\nlist /"
+  expect parse(text) == [
+    folder(:read, "/src/"),
+    exact(:write, "pipe"),
+    exact(:call, "fork"),
+    exact(:connect, "1.2.3.4:5"),
+    exact(:list, "/"),
+  ]
+}
+
+test "a file's name can't pass for a wildcard or another rule" {
+  rule = exact(:read, each("/etc/*", "/a\nwrite /etc/passwd", "/a#b", "/%2A", "/\"", "/é"))
+  expect parse(rule_text(rule)) == [rule]
+}
+
+test "a name needn't be UTF-8" {
+  expect parse("read /%80") == [Rule { access: :read, target: ['/', 0x80], scope: :exact }]
+}
+
+test "the rules for any path read back as they were written" (written: List<u8>) {
+  path = names.resolve("/", written.filter(byte => byte != 0))  // A zero would end it in memory.
+  var rules: List<Rule> = [Rule { access: :write, target: path, scope: :exact }]
+  if names.folder_of(path) is some(target) {
+    rules.push(Rule { access: :read, target, scope: :folder })
+  }
+
+  expect parse(rules.map(rule => rule_text(rule)).join("\n")) == rules
+}
+
+fn mistake(text: Str) -> Text {
+  _ = parse(text) catch e { return e.message }
+  "none"
+}
+
+test "a rule that's mistyped or could never match is refused" {
+  expect mistake("allow /a").starts_with("expected one of call, exec,")
+  expect mistake(each("call open", "call invalid")).starts_with("expected one of exit, fork,")
+  expect mistake(each("read /*.c", "read /a*", "read /*/a", "read *")).starts_with("a * has to")
+  expect mistake(each("read", "read a", "read /a/", "read /a/../*", "read //*", "exec pipe"))
+    .starts_with("expected an absolute path")
+  expect mistake("read /50%") == "a % needs two hex digits after it"
+  expect mistake("connect /*") == "expected an address like 10.0.0.7:443"
+  expect mistake("read /my file") != "none"
+}
