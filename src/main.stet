@@ -2,8 +2,10 @@
 import cli
 import io
 import system
+import ./draft { Threshold }
 import ./kernel { Command, Unfinished }
 import ./machine { Machine }
+import ./recorder { Recorder }
 import ./syntax { SyntaxError }
 import ./trace_text
 import ./tracer { Traced }
@@ -12,12 +14,17 @@ import ./tracer { Traced }
 data Options { action: Action }
 
 type Action =
-  | trace(Runs)  // print each system call
+  | trace(Runs)            // print each system call
+  | learn(Runs, Learning)  // print a policy that allows the runs, with the evidence for each rule
 
 data Runs {
   machines: MachineFiles,  // a file that describes the machine. Later ones add to earlier ones
   max_steps: Size?,        // give up on a run after N instructions
   commands: CommandLines,  // a program and its argument, in quotes. Each is a run on a new machine
+}
+
+data Learning {
+  widen_at: Threshold = 3,  // how many different files earn a rule for their whole folder
 }
 
 type MachineFiles = List<cli.File> where it.size > 0
@@ -46,6 +53,7 @@ fn report(exit_code: u8, message: Str) -> u8 {
 fn perform(action: Action) -> u8 {
   match action {
     :trace(runs) => print_trace(runs)
+    :learn(runs, learning) => learn(runs, learning.widen_at)
   }
 
   0
@@ -53,6 +61,12 @@ fn perform(action: Action) -> u8 {
 
 fn print_trace(runs: Runs) {
   trace_runs(runs, (_, traced) => Console.print(trace_text.line(traced)))
+}
+
+fn learn(runs: Runs, threshold: Threshold) {
+  var recorder = Recorder()
+  trace_runs(runs, (run, traced) => if traced is :call(call) { recorder.record(run, call) })
+  Console.print(recorder.policy(threshold).trim_end())
 }
 
 // Passes `visit` each call with its run's number, and prints a comment on how each run ended.

@@ -39,6 +39,35 @@ test "trace prints each call" with scenarios {
   })
 }
 
+const training = "'/cat src/a' '/cat src/b' '/cat src/c'"
+
+test "learn prints each rule with its evidence" with scenarios {
+  stdout = """
+    # run 1, "/cat src/a", exited with 0
+    # run 2, "/cat src/b", exited with 0
+    # run 3, "/cat src/c", exited with 0
+    # 4 rules, with a folder for 3 or more files. 0 failed calls earned nothing.
+
+    call dup2                                 # 3 calls in 3 runs
+      # run 1: [1 /cat] dup2(3</src/a>, 0) = 0
+    call exit                                 # 3 calls in 3 runs
+      # run 1: [1 /cat] exit(0) = 0
+
+    read /src/*                               # 6 calls in 3 runs
+      # run 1: [1 /cat] open(/src/a, READ) = 3
+      # 3 files: a, b, c
+
+    write console                             # 3 calls in 3 runs
+      # run 1: [1 /cat] write(1<console>, "one", 3) = 3
+
+    """
+  with_tool(() => {
+    expect sysrec("learn {training}") == CommandResult { stdout }
+    expect sysrec("learn --widen-at 4 {training}").stdout.contains("\nread /src/c ")
+    expect sysrec("learn --widen-at 1 {training}").exit_code == 2
+  })
+}
+
 test "bad input exits with 2, and says where it is" with scenarios {
   with_tool(() => {
     write_file("bad", "\nfolder tmp")

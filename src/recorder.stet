@@ -1,0 +1,60 @@
+// Collects what the training runs needed, and writes the draft policy with its evidence.
+import ./draft { Threshold }
+import ./evidence { Evidence }
+import ./names
+import ./needs
+import ./policy { Need, Rule }
+import ./policy_text
+import ./tracer { TracedCall }
+
+const files_to_name = 6
+
+pub type Recorder { observed: Map<Need, Evidence> = Map(), failed_calls: Size = 0 }
+
+pub fn Recorder.new() -> Recorder {
+  claim result.observed.is_empty()
+
+  Recorder {}
+}
+
+pub fn Recorder.record(edit self, run: Int, call: TracedCall) {
+  // It adds all that a successful call needs, and nothing else, and forgets nothing.
+  claim every need: Need {
+    @observed.has(need)
+      == ((old @observed).has(need)
+        or (call.outcome is :ok(_) and needs.of(call.request, call.origin).has(need)))
+  }
+
+  if call.outcome is :error(_) {
+    @failed_calls += 1
+    return
+  }
+
+  for need in needs.of(call.request, call.origin) {
+    @observed.get_or_insert_by(need, () => Evidence()).add(run, call)
+  }
+}
+
+pub fn Recorder.policy(self, threshold: Threshold) -> Text {
+  var rules = draft.draft(Set.of(@observed.keys()), threshold).into_list()
+  rules.sort_by(((rule, _)) => (Int(rule.access), rule.target[..]))
+
+  var text =
+    "# {rules.size.with_noun("rule", "rules")}, with a folder for {threshold} or more files. "
+  text.add("{@failed_calls.with_noun("failed call", "failed calls")} earned nothing.\n")
+  for index, (rule, used) in rules {
+    if index == 0 or rules[index - 1].0.access != rule.access { text.add("\n") }
+    var total = Evidence()
+    for need in used { total.merge(@observed[need]) }
+    text.add(total.describe(policy_text.rule_text(rule)))
+    if rule.scope is :folder { text.add("  # {describe_files(rule, used)}\n") }
+  }
+
+  text
+}
+
+fn describe_files(folder: Rule, used: [Need]) -> Text {
+  named = used.first_items(files_to_name).map(need => names.show(need.target[folder.target.size..]))
+  rest: Text = if used.size > named.size { " and {used.size - named.size} more" } else { "" }
+  "{used.size.with_noun("file", "files")}: {named.join(", ")}{rest}"
+}

@@ -1,0 +1,42 @@
+import ./programs { machine_with, main_command }
+
+fn learned(source: Str) -> Text {
+  var recorder = Recorder()
+  _ = tracer.run(machine_with(source), main_command(), 10_000, traced => {
+    if traced is :call(call) { recorder.record(1, call) }
+  })
+
+  recorder.policy(3)
+}
+
+fn learned_rules(source: Str) -> List<Text> {
+  policy_text.parse(learned(source)).map(rule => policy_text.rule_text(rule))
+}
+
+test "one file doesn't widen its folder, however it's spelled" {
+  source = `sys stat, "a"; sys stat, "./a"; sys stat, "//a"; sys stat, "/x/../a"`
+  expect learned_rules(source) == ["stat /a"]
+}
+
+test "failed calls earn no rule, and don't count toward a folder" {
+  expect learned_rules(`sys stat, "a"; sys stat, "b"; sys stat, "c"; sys unlink, "d"`)
+    == ["stat /a"]
+}
+
+test "a file that's open for writing but only read earns no writing" {
+  source = `sys open, "a", READ|WRITE; sys read, 3, buffer, 1`
+  expect learned_rules(source) == ["read /a"]
+  expect learned_rules(source + "; sys write, 3, buffer, 1") == ["read /a", "write /a"]
+}
+
+test "a program can't add a rule through the evidence" {
+  source = `sys open, "\ncall fork", WRITE|CREATE; sys write, 1, "\ncall wait\n", 11`
+  expect learned_rules(source)
+    == ["write /%0Acall%20fork", "write console", "create /%0Acall%20fork"]
+}
+
+test "a folder's evidence names its first few files" {
+  source = "set r2, 97; more: store r2, buffer; sys open, buffer, WRITE|CREATE; "
+    + "add r2, 1; jlt r2, 105, more"
+  expect learned(source).contains("  # 8 files: a, b, c, d, e, f and 2 more\n")
+}
