@@ -30,12 +30,8 @@ pub fn draft(observed: Set<Need>, threshold: Threshold) -> Map<Rule, List<Need>>
   neighbors = needs.group_by(need => widest_rule(need))
   needs.group_by(need => {
     widest = widest_rule(need)
-    if neighbors[widest].size >= threshold { widest } else { exact_rule(need) }
+    if neighbors[widest].size >= threshold { widest } else { need.exact_rule() }
   })
-}
-
-fn exact_rule(need: Need) -> Rule {
-  Rule { access: need.access, target: need.target, scope: :exact }
 }
 
 fn widest_rule(need: Need) -> Rule {
@@ -44,6 +40,6 @@ fn widest_rule(need: Need) -> Rule {
   if need.access.widens and names.folder_of(need.target) is some(folder) {
     Rule { access: need.access, target: folder, scope: :folder }
   } else {
-    exact_rule(need)
+    need.exact_rule()
   }
 }

@@ -2,9 +2,12 @@
 import cli
 import io
 import system
+import ./audit { Audit }
 import ./draft { Threshold }
 import ./kernel { Command, Unfinished }
 import ./machine { Machine }
+import ./policy { Rule }
+import ./policy_text
 import ./recorder { Recorder }
 import ./syntax { SyntaxError }
 import ./trace_text
@@ -14,8 +17,9 @@ import ./tracer { Traced }
 data Options { action: Action }
 
 type Action =
-  | trace(Runs)            // print each system call
-  | learn(Runs, Learning)  // print a policy that allows the runs, with the evidence for each rule
+  | trace(Runs)              // print each system call
+  | learn(Runs, Learning)    // print a policy that allows the runs, with the evidence for each rule
+  | check(PolicyFile, Runs)  // print what a policy would have refused, and if anything, exit with 1
 
 data Runs {
   machines: MachineFiles,  // a file that describes the machine. Later ones add to earlier ones
@@ -27,11 +31,16 @@ data Learning {
   widen_at: Threshold = 3,  // how many different files earn a rule for their whole folder
 }
 
+data PolicyFile {
+  policy: cli.File,  // a file with what `learn` printed
+}
+
 type MachineFiles = List<cli.File> where it.size > 0
 type CommandLines = List<Text> where it.size > 0
 
 Options is cli.Cli { action as "COMMAND" }
 Runs is cli.Cli { machines as "-m --machine FILE", commands as "RUN" }
+PolicyFile is cli.Cli { policy as "-p --policy FILE" }
 
 // Each holds the message for the user.
 type Failure = bad_input(Text) | unfinished_run(Text)
@@ -54,6 +63,7 @@ fn perform(action: Action) -> u8 {
   match action {
     :trace(runs) => print_trace(runs)
     :learn(runs, learning) => learn(runs, learning.widen_at)
+    :check(file, runs) => return check(file.rules(), runs)
   }
 
   0
@@ -67,6 +77,13 @@ fn learn(runs: Runs, threshold: Threshold) {
   var recorder = Recorder()
   trace_runs(runs, (run, traced) => if traced is :call(call) { recorder.record(run, call) })
   Console.print(recorder.policy(threshold).trim_end())
+}
+
+fn check(rules: [Rule], runs: Runs) -> u8 {
+  var audit = Audit(rules)
+  trace_runs(runs, (run, traced) => if traced is :call(call) { audit.check(run, call) })
+  Console.print(audit.report().trim_end())
+  if audit.passed() { 0 } else { 1 }
 }
 
 // Passes `visit` each call with its run's number, and prints a comment on how each run ended.
@@ -96,6 +113,8 @@ fn explain(why: Unfinished) -> Text {
     :out_of_steps => "didn't finish within --max-steps"
   }
 }
+
+fn PolicyFile.rules(self) -> List<Rule> { parse_file(@policy, text => policy_text.parse(text)) }
 
 fn parse_file<T: Owned>(file: cli.File, parse: fn(Str) -> T fails SyntaxError) -> T {
   text = io.read_text(file.path()) catch e { fail Failure.bad_input("{e.unquoted()}") }

@@ -68,6 +68,30 @@ test "learn prints each rule with its evidence" with scenarios {
   })
 }
 
+test "check shows what a new run would have had refused" with scenarios {
+  stdout = """
+    # run 1, "/cat src/../secret", exited with 0
+    # run 2, "/cat gone", exited with 0
+    # 2 of 10 calls would have been refused, apart from 2 that failed anyway.
+
+    refused: read /secret                     # 2 calls in 1 run
+      # run 1: [1 /cat] open(/secret, READ) = 3
+
+    failed: read /gone                        # 1 call in 1 run
+      # run 2: [1 /cat] open(/gone, READ) = MISSING
+    failed: call invalid                      # 1 call in 1 run
+      # run 2: [1 /cat] dup2(?) = BAD_HANDLE
+
+    """
+  with_tool(() => {
+    write_file("policy", sysrec("learn {training} '/cat gone'").stdout)
+    expect sysrec("check -p policy {training} '/cat gone' '/cat src/d'").exit_code == 0
+    expect sysrec("check -p policy '/cat src/../secret' '/cat gone'")
+      == CommandResult { exit_code: 1, stdout }
+    expect sysrec("check -p small /cat").exit_code == 2
+  })
+}
+
 test "bad input exits with 2, and says where it is" with scenarios {
   with_tool(() => {
     write_file("bad", "\nfolder tmp")

@@ -28,6 +28,8 @@ pub type Scope = exact | folder
 // A folder's target ends in a slash.
 pub data Rule { access: Access, target: List<u8>, scope: Scope }
 
+pub fn Need.exact_rule(self) -> Rule { Rule { access: @access, target: @target, scope: :exact } }
+
 pub fn Rule.covers(self, need: Need) -> Bool {
   @access == need.access and match @scope {
     :exact => need.target == @target

@@ -1,0 +1,92 @@
+import ./programs { machine_with, main_command }
+import ./recorder { Recorder }
+
+fn each_call(source: Str, visit: fn(TracedCall)) {
+  more = `file /d/a "1"; file /d/b "2"; file /d/* "3"; server 1.2.3.4:5 ""`
+  _ = tracer.run(machine_with(source, more), main_command(), none, traced => {
+    if traced is :call(call) { visit(call) }
+  })
+}
+
+fn audited(policy_file: Str, source: Str) -> Audit {
+  var audit = Audit(policy_text.parse(policy_file))
+  each_call(source, call => audit.check(1, call))
+  audit
+}
+
+fn refused(policy_file: Str, source: Str) -> List<Text> {
+  audited(policy_file, source).refused.by_need
+    .map((need, _) => policy_text.rule_text(need.exact_rule()))
+}
+
+test "a program can't get out of a folder by its spelling, or by moving a file into it" {
+  rules = "read /d/*\nwrite /d/*\ncreate /d/*\ndelete /d/*"
+  expect refused(rules, `sys open, "/d/../a", READ`) == ["read /a"]
+  expect refused(rules, `sys rename, "/a", "/d/x"`) == ["read /a", "delete /a"]
+  expect refused(rules, `sys rename, "/d/a", "/a"`) == ["write /a", "create /a"]
+}
+
+test "a child's write through a duplicate is refused" {
+  source =
+    `sys open, "a", READ|WRITE; sys dup2, 3, 1; sys fork; jne r0, 0, buffer; sys write, 1, 0, 1`
+  expect refused("read /a\nwrite console\ncall dup2\ncall fork", source) == ["write /a"]
+}
+
+table Name | text: Str {
+  a        | "/a"
+  d        | "/d"
+  relative | "a"
+  above    | "../d/b"
+  star     | "/d/*"
+  odd      | `/d/x y\n\xff`
+  new      | "new"
+}
+
+type SmallHandle = Int where 0 <= it <= 5
+
+type Step =
+  | open(Name, flags: OpenFlags)
+  | on_path(PathCall, Name)
+  | on_handle(HandleCall, SmallHandle)
+  | rename(Name, Name)
+  | list(Name)
+  | dup2(SmallHandle, SmallHandle)
+  | connect
+  | fork
+
+type OpenFlags = Int where 1 <= it <= 15
+type PathCall = stat | chdir | mkdir | rmdir | unlink
+type HandleCall = read | write
+type Steps = List<Step> where it.size <= 40
+
+fn source_for(steps: [Step]) -> Text {
+  var source = ""
+  for index, step in steps {
+    source += match step {
+      :open(name, flags) => "sys open, \"{name.text}\", {flags};"
+      :on_path(call, name) => "sys {call}, \"{name.text}\";"
+      :on_handle(call, handle) => "sys {call}, {handle}, buffer, 2;"
+      :rename(from, to) => "sys rename, \"{from.text}\", \"{to.text}\";"
+      :list(name) => "sys list, \"{name.text}\", 0, buffer, 64;"
+      :dup2(from, to) => "sys dup2, {from}, {to};"
+      :connect => `sys connect, "\x01\x02\x03\x04\x00\x05";`
+      :fork => "sys fork; jeq r0, 0, child{index}; sys wait, r0; sys exit, 0; child{index}:"
+    }
+  }
+
+  source
+}
+
+test "a policy that's printed and read back allows its training run" (steps: Steps) {
+  source = source_for(steps)
+  var recorder = Recorder()
+  each_call(source, call => recorder.record(1, call))
+  policy_file = recorder.policy(2)
+  expect audited(policy_file, source).passed()
+
+  // It has nothing to spare, either.
+  rules = policy_text.parse(policy_file).map(rule => policy_text.rule_text(rule))
+  for dropped in rules {
+    expect not audited(rules.filter(rule => rule != dropped).join("\n"), source).passed()
+  }
+}
