@@ -12,6 +12,7 @@ import ./recorder { Recorder }
 import ./syntax { SyntaxError }
 import ./trace_text
 import ./tracer { Traced }
+import ./tree
 
 // Traces programs on a simulated machine, and drafts an allowlist of what they needed.
 data Options { action: Action }
@@ -20,6 +21,7 @@ type Action =
   | trace(Runs)              // print each system call
   | learn(Runs, Learning)    // print a policy that allows the runs, with the evidence for each rule
   | check(PolicyFile, Runs)  // print what a policy would have refused, and if anything, exit with 1
+  | tree(PolicyFile)         // draw the decision tree that a policy compiles to
 
 data Runs {
   machines: MachineFiles,  // a file that describes the machine. Later ones add to earlier ones
@@ -64,6 +66,7 @@ fn perform(action: Action) -> u8 {
     :trace(runs) => print_trace(runs)
     :learn(runs, learning) => learn(runs, learning.widen_at)
     :check(file, runs) => return check(file.rules(), runs)
+    :tree(file) => Console.print(tree.compile(file.rules()).drawing().trim_end())
   }
 
   0

@@ -92,6 +92,14 @@ test "check shows what a new run would have had refused" with scenarios {
   })
 }
 
+test "tree draws a policy" with scenarios {
+  with_tool(() => {
+    write_file("policy", "read /src/*")
+    expect run_command("tree -p policy")
+      == CommandResult { stdout: "read /src/  [allow any name]\n" }
+  })
+}
+
 test "bad input exits with 2, and says where it is" with scenarios {
   with_tool(() => {
     write_file("bad", "\nfolder tmp")

@@ -93,3 +93,31 @@ pub fn Tree.allows(self, need: Need) -> Bool {
     depth += 1
   }
 }
+
+// Draws each root that allows anything, with a line for each node below it.
+pub fn Tree.drawing(self) -> Text {
+  var text = ""
+  for access in Access.all {
+    root = @nodes[Int(access)]
+    if root.allows_exact or root.allows_folder or root.children_start < root.children_end {
+      text.add("{access.name} {names.show(@label(root))}".trim_end())
+      @draw_rest(root, "", edit text)
+    }
+  }
+
+  text
+}
+
+// Ends a node's line with what it allows, and draws its children.
+fn Tree.draw_rest(self, node: Node, indent: Str, edit text: Text) {
+  if node.allows_exact { text.add("  [allow]") }
+  if node.allows_folder { text.add("  [allow any name]") }
+  text.add("\n")
+
+  for index in node.children_start..node.children_end {
+    child = @nodes[index]
+    (branch, below) = if index + 1 < node.children_end { ("├─ ", "│  ") } else { ("└─ ", "   ") }
+    text.add("{indent}{branch}{names.show([@branch_bytes[index]])}{names.show(@label(child))}")
+    @draw_rest(child, indent + below, edit text)
+  }
+}
