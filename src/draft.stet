@@ -26,12 +26,65 @@ pub fn draft(observed: Set<Need>, threshold: Threshold) -> Map<Rule, List<Need>>
     }
   }
 
+  // A file that was read can be changed only in the ways that it was seen to be, even by a rule for
+  // its folder.
+  claim every seen in observed {
+    every rule, _ in result {
+      if seen.access is :read | :stat | :exec and rule.access is :write | :create | :delete {
+        change = Need { access: rule.access, target: seen.target }
+        observed.has(change) or not rule.covers(change)
+      }
+    }
+  }
+
   needs = observed.keys()
   neighbors = needs.group_by(need => widest_rule(need))
+  too_wide = rules_over_inputs(observed)
   needs.group_by(need => {
     widest = widest_rule(need)
-    if neighbors[widest].size >= threshold { widest } else { need.exact_rule() }
+    is_earned = neighbors[widest].size >= threshold and not too_wide.has(widest)
+    if is_earned { widest } else { need.exact_rule() }
   })
+}
+
+// The rules that would let a program make a new kind of change to a file that it read. A compiler
+// that writes a.o, b.o and c.o beside its sources mustn't earn the right to write a.c.
+fn rules_over_inputs(observed: Set<Need>) -> Set<Rule> {
+  claim every seen in observed {
+    every change in possible_changes(seen) {
+      observed.has(change) or result.has(widest_rule(change))
+    }
+  }
+
+  var rules = Set<Rule>()
+  for seen in observed {
+    invariant every past in observed {
+      _rest.has(past) or every change in possible_changes(past) {
+        observed.has(change) or rules.has(widest_rule(change))
+      }
+    }
+
+    changes = possible_changes(seen)
+    spec earlier = rules
+    for done, change in changes {
+      invariant every rule in earlier { rules.has(rule) }
+      invariant every past in changes[..done] { observed.has(past) or rules.has(widest_rule(past)) }
+
+      if not observed.has(change) { rules.add(widest_rule(change)) }
+    }
+  }
+
+  rules
+}
+
+// If a need is for reading a file, returns each way to change that file.
+fn possible_changes(seen: Need) -> List<Need> {
+  if seen.access is not :read | :stat | :exec { return [] }
+  [
+    Need { ..seen, access: :write },
+    Need { ..seen, access: :create },
+    Need { ..seen, access: :delete },
+  ]
 }
 
 fn widest_rule(need: Need) -> Rule {
