@@ -3,7 +3,7 @@
 ## Open questions about the spec
 - **A file is opened for reading and writing, and then only read. Is writing granted?** No. That open needs only `read`, and each write through the handle needs `write`, which keeps both rules 1 and 2. An open that truncates, or that's for writing alone, needs `write` at once.
 - **A tool writes three outputs beside a source file that it only reads. Does writing widen?** No, since that would make the source writable. `write`, `create` or `delete` widens only if each file in the folder that was read, run or passed to `stat` was also changed in that way.
-- **How many files are "enough"?** Three, unless `--widen-at` says otherwise. They're counted over all the training runs, and separately for each kind of access.
+- **How many files are "enough"?** Three, unless `--widen-at` says otherwise. They're counted over all the training runs, and separately for each kind of access. A file is known by the first path that it had, so renaming it doesn't make it count again.
 - **Does "a whole folder" take in its subfolders?** No. Each folder has to earn its own rule.
 - **Does running three programs in /bin allow all of /bin?** No. Programs are always listed one by one, since that folder is likely to hold a shell.
 - **Does a refusal stop the new run?** No. The run goes on as if there were no policy, so that one check shows all that it would have had refused.

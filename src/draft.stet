@@ -5,8 +5,15 @@ import ./policy { Need, Rule }
 // How many different files it takes to earn a rule for their folder.
 pub type Threshold = Int where it >= 2, "has to be at least 2"
 
+// For each path that a file was renamed to, the path that the file had first.
+pub type FirstNames = Map<List<u8>, List<u8>>
+
 // Returns each rule with its evidence, which is the needs that it stands for.
-pub fn draft(observed: Set<Need>, threshold: Threshold) -> Map<Rule, List<Need>> {
+pub fn draft(
+  observed: Set<Need>,
+  first_names: FirstNames,
+  threshold: Threshold,
+) -> Map<Rule, List<Need>> {
   // All that was needed is allowed.
   claim every need in observed {
     any rule, _ in result { rule.covers(need) }
@@ -22,7 +29,8 @@ pub fn draft(observed: Set<Need>, threshold: Threshold) -> Map<Rule, List<Need>>
   // A folder's rule takes enough different files in that folder.
   claim every rule, _ in result {
     if rule.scope is :folder {
-      rule.access.widens and observed.keys().count(need => rule.covers(need)) >= threshold
+      rule.access.widens
+        and is_enough(observed.keys().filter(need => rule.covers(need)), first_names, threshold)
     }
   }
 
@@ -37,14 +45,56 @@ pub fn draft(observed: Set<Need>, threshold: Threshold) -> Map<Rule, List<Need>>
     }
   }
 
+  earned = earned_rules(observed, first_names, threshold)
+  too_wide = rules_over_inputs(observed)
+  observed.keys().group_by(need => {
+    widest = widest_rule(need)
+    if earned.has(widest) and not too_wide.has(widest) { widest } else { need.exact_rule() }
+  })
+}
+
+// The rules for folders in which enough different files were used.
+fn earned_rules(observed: Set<Need>, first_names: FirstNames, threshold: Threshold) -> Set<Rule> {
+  claim every rule in result {
+    is_enough(observed.keys().filter(need => rule.covers(need)), first_names, threshold)
+  }
+
   needs = observed.keys()
   neighbors = needs.group_by(need => widest_rule(need))
-  too_wide = rules_over_inputs(observed)
-  needs.group_by(need => {
-    widest = widest_rule(need)
-    is_earned = neighbors[widest].size >= threshold and not too_wide.has(widest)
-    if is_earned { widest } else { need.exact_rule() }
-  })
+  prove every rule, group in neighbors {
+    identical(group, needs.filter(need => widest_rule(need) == rule))
+  }
+
+  var earned = Set<Rule>()
+  for widest, group in neighbors {
+    invariant every rule in earned {
+      is_enough(needs.filter(need => rule.covers(need)), first_names, threshold)
+    }
+
+    if widest.scope is :folder
+        and group.size >= threshold
+        and count_files(group, first_names) >= threshold {
+      prove widest_rule(group[0]) == widest
+      proof filter_same(needs, need => widest_rule(need) == widest, need => widest.covers(need))
+      earned.add(widest)
+    }
+  }
+
+  earned
+}
+
+// There are enough different paths, even when all the names of a renamed file count as one.
+spec fn is_enough(needs: [Need], first_names: FirstNames, threshold: Int) -> Bool {
+  needs.size >= threshold
+    and Set.of(needs.map(need => first_name(first_names, need.target))).size >= threshold
+}
+
+fn count_files(needs: [Need], first_names: FirstNames) -> Size {
+  Set.of(needs.map(need => first_name(first_names, need.target))).size
+}
+
+pub fn first_name(first_names: FirstNames, path: [u8]) -> List<u8> {
+  first_names.get(path) else path
 }
 
 // The rules that would let a program make a new kind of change to a file that it read. A compiler

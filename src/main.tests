@@ -55,7 +55,7 @@ test "learn prints each rule with its evidence" with scenarios {
 
     read /src/*                               # 6 calls in 3 runs
       # run 1: [1 /cat] open(/src/a, READ) = 3
-      # 3 files: a, b, c
+      # 3 names used: a, b, c
 
     write console                             # 3 calls in 3 runs
       # run 1: [1 /cat] write(1<console>, "one", 3) = 3

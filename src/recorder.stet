@@ -1,5 +1,5 @@
 // Collects what the training runs needed, and writes the draft policy with its evidence.
-import ./draft { Threshold }
+import ./draft { FirstNames, Threshold }
 import ./evidence { Evidence }
 import ./names
 import ./needs
@@ -9,7 +9,11 @@ import ./tracer { TracedCall }
 
 const files_to_name = 6
 
-pub type Recorder { observed: Map<Need, Evidence> = Map(), failed_calls: Size = 0 }
+pub type Recorder {
+  observed: Map<Need, Evidence> = Map(),
+  first_names: FirstNames = Map(),
+  failed_calls: Size = 0,
+}
 
 pub fn Recorder.new() -> Recorder {
   claim result.observed.is_empty()
@@ -30,13 +34,17 @@ pub fn Recorder.record(edit self, run: Int, call: TracedCall) {
     return
   }
 
+  if call.request is :rename(source, target) {
+    @first_names[target] = draft.first_name(@first_names, source)
+  }
+
   for need in needs.of(call.request, call.origin) {
     @observed.get_or_insert_by(need, () => Evidence()).add(run, call)
   }
 }
 
 pub fn Recorder.policy(self, threshold: Threshold) -> Text {
-  var rules = draft.draft(Set.of(@observed.keys()), threshold).into_list()
+  var rules = draft.draft(Set.of(@observed.keys()), @first_names, threshold).into_list()
   rules.sort_by(((rule, _)) => (Int(rule.access), rule.target[..]))
 
   var text =
@@ -56,5 +64,5 @@ pub fn Recorder.policy(self, threshold: Threshold) -> Text {
 fn describe_files(folder: Rule, used: [Need]) -> Text {
   named = used.first_items(files_to_name).map(need => names.show(need.target[folder.target.size..]))
   rest: Text = if used.size > named.size { " and {used.size - named.size} more" } else { "" }
-  "{used.size.with_noun("file", "files")}: {named.join(", ")}{rest}"
+  "{used.size.with_noun("name", "names")} used: {named.join(", ")}{rest}"
 }

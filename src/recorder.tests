@@ -18,6 +18,20 @@ test "one file doesn't widen its folder, however it's spelled" {
   expect learned_rules(source) == ["stat /a"]
 }
 
+test "one file doesn't widen its folder, however often it's renamed" {
+  source = `sys rename, "a", "b"; sys rename, "b", "c"; sys rename, "c", "d"`
+  expect not learned_rules(source).any(rule => rule.ends_with("*"))
+}
+
+test "three files that are renamed into a folder do widen it" {
+  var source = `sys mkdir, "out"`
+  for name in ["x", "y", "z"] {
+    source += "; sys open, \"{name}\", WRITE|CREATE; sys rename, \"{name}\", \"out/{name}\""
+  }
+
+  expect learned_rules(source).has("write /out/*")
+}
+
 test "failed calls earn no rule, and don't count toward a folder" {
   expect learned_rules(`sys stat, "a"; sys stat, "b"; sys stat, "c"; sys unlink, "d"`)
     == ["stat /a"]
@@ -38,5 +52,5 @@ test "a program can't add a rule through the evidence" {
 test "a folder's evidence names its first few files" {
   source = "set r2, 97; more: store r2, buffer; sys open, buffer, WRITE|CREATE; "
     + "add r2, 1; jlt r2, 105, more"
-  expect learned(source).contains("  # 8 files: a, b, c, d, e, f and 2 more\n")
+  expect learned(source).contains("  # 8 names used: a, b, c, d, e, f and 2 more\n")
 }
