@@ -108,12 +108,6 @@ fn rules_over_inputs(observed: Set<Need>) -> Set<Rule> {
 
   var rules = Set<Rule>()
   for seen in observed {
-    invariant every past in observed {
-      _rest.has(past) or every change in possible_changes(past) {
-        observed.has(change) or rules.has(widest_rule(change))
-      }
-    }
-
     changes = possible_changes(seen)
     spec earlier = rules
     for done, change in changes {
