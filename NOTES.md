@@ -16,3 +16,12 @@
 5. A call through a handle is charged to the file that the handle really leads to, however it was duplicated or inherited.
 6. The policy that I read is the one that's checked: no file name or spelling of a path can slip in a rule or get around one, and the decision tree allows just what the rules do.
 7. A simulated program can't touch my real files or network.
+
+## Other rules
+- One policy covers every process of a run.
+- A training run counts whatever its exit code, which a comment at the top of the policy gives. If a run doesn't finish, no rules are printed.
+- `check` lists a call that the policy doesn't allow but that failed anyway under `failed:`, and it doesn't affect the exit code. So a training run always passes its own policy.
+- A call that can't be decoded, or a read or write on a handle that isn't open, is listed there as `call invalid`, which no rule can allow.
+- A handle keeps the path that it was opened by, even if its file is then renamed or deleted.
+- An open with CREATE needs `create` even if the file is already there.
+- A rule that no call could match, such as one for `/a/../b`, is an error in a policy.
