@@ -1,5 +1,7 @@
 // These tests run the real main, with its files and streams simulated.
 import server/scenarios { CommandResult, run_command, write_file }
+import ./samples { need }
+import ./trainings { Plans, Use, all_files, is_read_or_run, is_used }
 
 const small_machine = """
   file /src/a "one"
@@ -254,6 +256,36 @@ test "changes widen to a folder below a tool's own" with scenarios {
   with_tool(() => {
     expect learn_on(build_tool("/opt/tool/log", "WRITE|CREATE"), "/opt/tool/build")
       == CommandResult { stdout }
+  })
+}
+
+test "what was read or run can be changed only as it was in training" (plans: Plans)
+    with scenarios {
+  with_tool(() => {
+    runs = trainings.operands(plans)
+    learned = learn_on(trainings.machine_file(plans), "--widen-at 2 {runs}")
+    expect learned.exit_code == 0
+    write_file("policy", learned.stdout)
+    expect sysrec("check -p policy -m tools {runs}").exit_code == 0
+
+    rules = policy_text.parse(learned.stdout)
+    for file in all_files() {
+      for use in Use.all {
+        is_allowed = policy.allows(rules, need(use.access, file.path()))
+        if use.is_change and is_read_or_run(plans, file) {
+          expect is_allowed == is_used(plans, use, file)
+        }
+
+        // Nothing else stops a folder from widening, and only calls count toward it.
+        neighbors = all_files().filter(other => other.folder == file.folder)
+        has_unchanged_input =
+          neighbors.any(other => is_read_or_run(plans, other) and not is_used(plans, use, other))
+        widens = use != :exec
+          and neighbors.count(other => is_used(plans, use, other)) >= 2
+          and not (use.is_change and has_unchanged_input)
+        expect is_allowed == (is_used(plans, use, file) or widens)
+      }
+    }
   })
 }
 
