@@ -7,7 +7,7 @@ fn trace_of(source: Str) -> List<Text> {
   lines
 }
 
-fn first_call(source: Str) -> Text { trace_of(source)[0].trim_prefix("[1 /main] ") }
+fn first_call(source: Str) -> Text { trace_of(source)[0].trim_prefix("[1 /bin/main] ") }
 
 test first_call {
   `sys exec, "a", "\t\"\\"`     => `exec(/a, "\t\"\\") = NOT_PROGRAM`
