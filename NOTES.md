@@ -10,7 +10,7 @@
 
 ## Rules that must always hold
 1. Every call that succeeded in my training runs is allowed by the policy.
-2. If the tool only read something, the policy doesn't let it write there.
+2. A file that my training runs only read or ran, including the program that I named, can't be written, created or deleted under the policy.
 3. A whole folder is allowed only if enough different files in it were used in that way.
 4. Every rule has a successful call behind it. Trying something and failing earns nothing.
 5. A call through a handle is charged to the file that the handle really leads to, however it was duplicated or inherited.
@@ -18,6 +18,7 @@
 7. A simulated program can't touch my real files or network.
 
 ## Other rules
+- The program that a training run starts with counts as a file that was run, however its path is spelled, and even if it makes no call. Starting it earns no `exec` rule, needs none in `check`, and counts neither as a call nor toward the number of files in its folder.
 - One policy covers every process of a run.
 - A training run counts whatever its exit code, which a comment at the top of the policy gives. If a run doesn't finish, no rules are printed.
 - `check` lists a call that the policy doesn't allow but that failed anyway under `failed:`, and it doesn't affect the exit code. So a training run always passes its own policy.

@@ -52,7 +52,7 @@ A rename needs `read` and `delete` on its source, and `write` and `create` on it
 Proved, from decoded calls to the list of rules:
 - The recorder keeps all that a successful call needs, and nothing that a failed one does. The rules that are drafted from those needs allow them all, and each rule has one behind it.
 - A call needs permission to change a path just when it asks to change that path, so reading never earns writing.
-- A file that was read can be written, created or deleted only if that was seen too, even under a rule for its folder.
+- A file that was read or run can be written, created or deleted only if that was seen too, even under a rule for its folder. That includes the program that a run starts with.
 - A folder gets a rule only when enough different paths in it were used in that way. Finding which of them were one file, renamed, is only tested.
 
 Also proved: no program can crash the processor or the decoding of a call, and a lookup in the decision tree allocates nothing. The compiler checks that a simulated run reaches nothing outside itself, and the command's limits let it read only the files that you name.
@@ -61,7 +61,7 @@ Only tested:
 - Decoding the right paths and flags, and giving each path one spelling.
 - Following handles, against the bytes that generated programs really read through `dup`, `fork` and `exec`.
 - The decision tree, against a plain search of the rules.
-- Passing the needs to the drafter, printing the policy, reading it back and checking a run. Generated programs have to pass their own policy, and fail it if any one rule is dropped.
+- Passing the needs and the starting programs to the drafter, printing the policy, reading it back and checking a run. Generated programs have to pass their own policy, and fail it if any one rule is dropped. For generated sets of runs, the printed policy has to allow just the uses of files that a plain model does.
 - The assembler, the processor's results and the kernel.
 
 On one core it simulates about 300 million instructions, or learns or checks about 15 million calls, a second. Checking a run against 900,000 rules took 0.6 seconds, which includes reading and compiling them.

@@ -79,7 +79,7 @@ fn source_for(steps: [Step]) -> Text {
 
 test "a policy that's printed and read back allows its training run" (steps: Steps) {
   source = source_for(steps)
-  var recorder = Recorder()
+  var recorder = Recorder([main_command()])
   each_call(source, call => recorder.record(1, call))
   policy_file = recorder.policy(2)
   expect audited(policy_file, source).passed()

@@ -8,9 +8,11 @@ pub type Threshold = Int where it >= 2, "has to be at least 2"
 // For each path that a file was renamed to, the path that the file had first.
 pub type FirstNames = Map<List<u8>, List<u8>>
 
-// Returns each rule with its evidence, which is the needs that it stands for.
+// Returns each rule with its evidence, which is the needs that it stands for. `started` has the
+// paths of the programs that the runs began with, which were run though no call asked for them.
 pub fn draft(
   observed: Set<Need>,
+  started: [List<u8>],
   first_names: FirstNames,
   threshold: Threshold,
 ) -> Map<Rule, List<Need>> {
@@ -45,8 +47,18 @@ pub fn draft(
     }
   }
 
+  // The same goes for a program that a run started with.
+  claim every program in started {
+    every rule, _ in result {
+      if rule.access is :write | :create | :delete {
+        change = Need { access: rule.access, target: program }
+        observed.has(change) or not rule.covers(change)
+      }
+    }
+  }
+
   earned = earned_rules(observed, first_names, threshold)
-  too_wide = rules_over_inputs(observed)
+  too_wide = rules_over_inputs(input_paths(observed, started), observed)
   observed.keys().group_by(need => {
     widest = widest_rule(need)
     if earned.has(widest) and not too_wide.has(widest) { widest } else { need.exact_rule() }
@@ -97,18 +109,28 @@ pub fn first_name(first_names: FirstNames, path: [u8]) -> List<u8> {
   first_names.get(path) else path
 }
 
-// The rules that would let a program make a new kind of change to a file that it read. A compiler
-// that writes a.o, b.o and c.o beside its sources mustn't earn the right to write a.c.
-fn rules_over_inputs(observed: Set<Need>) -> Set<Rule> {
+// The files that were read, run or passed to `stat`.
+fn input_paths(observed: Set<Need>, started: [List<u8>]) -> List<List<u8>> {
   claim every seen in observed {
-    every change in possible_changes(seen) {
+    if seen.access is :read | :stat | :exec { result.has(seen.target) }
+  }
+
+  observed.keys().filter(need => need.access is :read | :stat | :exec).map(need => need.target)
+    + started
+}
+
+// The rules that would let a program make a new kind of change to one of its inputs. A compiler
+// that writes a.o, b.o and c.o beside its sources mustn't earn the right to write a.c.
+fn rules_over_inputs(inputs: [List<u8>], observed: Set<Need>) -> Set<Rule> {
+  claim every input in inputs {
+    every change in possible_changes(input) {
       observed.has(change) or result.has(widest_rule(change))
     }
   }
 
   var rules = Set<Rule>()
-  for seen in observed {
-    changes = possible_changes(seen)
+  for input in inputs {
+    changes = possible_changes(input)
     spec earlier = rules
     for done, change in changes {
       invariant every rule in earlier { rules.has(rule) }
@@ -121,13 +143,12 @@ fn rules_over_inputs(observed: Set<Need>) -> Set<Rule> {
   rules
 }
 
-// If a need is for reading a file, returns each way to change that file.
-fn possible_changes(seen: Need) -> List<Need> {
-  if seen.access is not :read | :stat | :exec { return [] }
+// Returns each way to change a file.
+fn possible_changes(target: [u8]) -> List<Need> {
   [
-    Need { ..seen, access: :write },
-    Need { ..seen, access: :create },
-    Need { ..seen, access: :delete },
+    Need { access: :write, target },
+    Need { access: :create, target },
+    Need { access: :delete, target },
   ]
 }
 

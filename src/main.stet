@@ -77,7 +77,7 @@ fn print_trace(runs: Runs) {
 }
 
 fn learn(runs: Runs, threshold: Threshold) {
-  var recorder = Recorder()
+  var recorder = Recorder(runs.commands.map(line => Command.parse(line)))
   trace_runs(runs, (run, traced) => if traced is :call(call) { recorder.record(run, call) })
   Console.print(recorder.policy(threshold).trim_end())
 }

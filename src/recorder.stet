@@ -1,6 +1,7 @@
 // Collects what the training runs needed, and writes the draft policy with its evidence.
 import ./draft { FirstNames, Threshold }
 import ./evidence { Evidence }
+import ./kernel { Command }
 import ./names
 import ./needs
 import ./policy { Need, Rule }
@@ -10,15 +11,18 @@ import ./tracer { TracedCall }
 const files_to_name = 6
 
 pub type Recorder {
+  started: List<List<u8>>,  // The path of each run's first program.
   observed: Map<Need, Evidence> = Map(),
   first_names: FirstNames = Map(),
   failed_calls: Size = 0,
 }
 
-pub fn Recorder.new() -> Recorder {
+// It takes the training runs' commands, since no call shows that their programs were run.
+pub fn Recorder.new(commands: [Command]) -> Recorder {
   claim result.observed.is_empty()
+  claim every command in commands { result.started.has(command.path) }
 
-  Recorder {}
+  Recorder { started: commands.map(command => command.path) }
 }
 
 pub fn Recorder.record(edit self, run: Int, call: TracedCall) {
@@ -28,6 +32,8 @@ pub fn Recorder.record(edit self, run: Int, call: TracedCall) {
       == ((old @observed).has(need)
         or (call.outcome is :ok(_) and needs.of(call.request, call.origin).has(need)))
   }
+
+  claim @started == old @started
 
   if call.outcome is :error(_) {
     @failed_calls += 1
@@ -44,7 +50,7 @@ pub fn Recorder.record(edit self, run: Int, call: TracedCall) {
 }
 
 pub fn Recorder.policy(self, threshold: Threshold) -> Text {
-  var rules = draft.draft(Set.of(@observed.keys()), @first_names, threshold).into_list()
+  var rules = draft.draft(Set.of(@observed.keys()), @started, @first_names, threshold).into_list()
   rules.sort_by(((rule, _)) => (Int(rule.access), rule.target[..]))
 
   var text =

@@ -1,7 +1,7 @@
 import ./programs { machine_with, main_command }
 
 fn learned(source: Str) -> Text {
-  var recorder = Recorder()
+  var recorder = Recorder([main_command()])
   _ = tracer.run(machine_with(source), main_command(), 10_000, traced => {
     if traced is :call(call) { recorder.record(1, call) }
   })
