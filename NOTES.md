@@ -1,12 +1,7 @@
 # Notes
 
 ## Open questions about the spec
-- **A file is opened for reading and writing, and then only read. Is writing granted?** No. That open needs only `read`, and each write through the handle needs `write`, which keeps both rules 1 and 2. An open that truncates, or that's for writing alone, needs `write` at once.
-- **A tool writes three outputs beside a source file that it only reads. Does writing widen?** No, since that would make the source writable. `write`, `create` or `delete` widens only if each file in the folder that was read, run or passed to `stat` was also changed in that way.
-- **How many files are "enough"?** Three, unless `--widen-at` says otherwise. They're counted over all the training runs, and separately for each kind of access. A file is known by the first path that it had, so renaming it doesn't make it count again.
-- **Does "a whole folder" take in its subfolders?** No. Each folder has to earn its own rule.
-- **Does running three programs in /bin allow all of /bin?** No. Programs are always listed one by one, since that folder is likely to hold a shell.
-- **Does a refusal stop the new run?** No. The run goes on as if there were no policy, so that one check shows all that it would have had refused.
+None.
 
 ## Rules that must always hold
 1. Every call that succeeded in my training runs is allowed by the policy.
@@ -18,9 +13,15 @@
 7. A simulated program can't touch my real files or network.
 
 ## Other rules
+- An open for both reading and writing needs only `read`, and each write through its handle needs `write`. An open that truncates, or that's for writing alone, needs `write` at once.
+- Three files are enough for a folder, unless `--widen-at` says otherwise. They're counted over all the training runs, and separately for each kind of access. A file is known by the first path that it had, so renaming it doesn't make it count again.
+- A folder's rule doesn't take in its subfolders. Each has to earn its own.
+- `exec` never widens. Programs are listed one by one, since their folder is likely to hold a shell.
+- `write`, `create` or `delete` widens only if each file in the folder that was read, run or passed to `stat` was also changed in that way. This holds over all the training runs together, in any order.
 - The program that a training run starts with counts as a file that was run, however its path is spelled, and even if it makes no call. Starting it earns no `exec` rule, needs none in `check`, and counts neither as a call nor toward the number of files in its folder.
 - One policy covers every process of a run.
 - A training run counts whatever its exit code, which a comment at the top of the policy gives. If a run doesn't finish, no rules are printed.
+- A refusal doesn't stop the new run. It goes on as if there were no policy, so that one check shows all that it would have had refused.
 - `check` lists a call that the policy doesn't allow but that failed anyway under `failed:`, and it doesn't affect the exit code. So a training run always passes its own policy.
 - A call that can't be decoded, or a read or write on a handle that isn't open, is listed there as `call invalid`, which no rule can allow.
 - A handle keeps the path that it was opened by, even if its file is then renamed or deleted.
