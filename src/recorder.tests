@@ -1,12 +1,17 @@
 import ./programs { machine_with, main_command }
 
-fn learned(source: Str) -> Text {
-  var recorder = Recorder([main_command()])
-  _ = tracer.run(machine_with(source), main_command(), 10_000, traced => {
-    if traced is :call(call) { recorder.record(1, call) }
-  })
+fn learned(source: Str) -> Text { recorded([source]).policy(3) }
 
-  recorder.policy(3)
+// Each source is one run, and `files` has more lines for its machine.
+fn recorded(sources: [Text], files: Str = "") -> Recorder {
+  var recorder = Recorder([main_command()])
+  for index, source in sources {
+    _ = tracer.run(machine_with(source, files), main_command(), 10_000, traced => {
+      if traced is :call(call) { recorder.record(index + 1, call) }
+    })
+  }
+
+  recorder
 }
 
 fn learned_rules(source: Str) -> List<Text> {
@@ -21,6 +26,23 @@ test "one file doesn't widen its folder, however it's spelled" {
 test "one file doesn't widen its folder, however often it's renamed" {
   source = `sys rename, "a", "b"; sys rename, "b", "c"; sys rename, "c", "d"`
   expect not learned_rules(source).any(rule => rule.ends_with("*"))
+}
+
+test "one file doesn't widen its folder when others later take its names" {
+  one_file =
+    `sys stat, "a"; sys rename, "a", "b"; sys stat, "b"; sys rename, "b", "c"; sys stat, "c"`
+  others = `sys rename, "x/1", "b"; sys rename, "x/2", "c"`
+  files = `file /x/1 ""; file /x/2 ""`
+  expect not recorded([one_file, others], files).policy(3).contains("stat /*")
+  expect not recorded([others, one_file], files).policy(3).contains("stat /*")
+  expect not recorded(["{one_file}; {others}"], files).policy(3).contains("stat /*")
+}
+
+test "three files still widen their folder if they're replaced after their use" {
+  used = ["a", "b", "c"]
+  files = used.map(name => "file /{name} \"\"; file /x/{name} \"\"").join(";")
+  source = used.map(name => "sys stat, \"{name}\"; sys rename, \"x/{name}\", \"{name}\"").join(";")
+  expect recorded([source], files).policy(3).contains("stat /*")
 }
 
 test "three files that are renamed into a folder do widen it" {
