@@ -1,4 +1,6 @@
 import ./programs { machine_with, main_command }
+import ./samples
+import ./trainings { File, all_files }
 
 fn learned(source: Str) -> Text { recorded([source]).policy(3) }
 
@@ -75,4 +77,69 @@ test "a folder's evidence names its first few files" {
   source = "set r2, 97; more: store r2, buffer; sys open, buffer, WRITE|CREATE; "
     + "add r2, 1; jlt r2, 105, more"
   expect learned(source).contains("  # 8 names used: a, b, c, d, e, f and 2 more\n")
+}
+
+type Step = stat(File) | open(File) | read | write | unlink(File) | rename(File, File)
+type Steps = List<Step> where it.size <= 12
+type Runs = List<Steps> where it.size <= 3
+
+fn Step.source(self) -> Text {
+  match self {
+    :stat(file) => "sys stat, \"{file.path()}\""
+    :open(file) => "sys close, 3; sys open, \"{file.path()}\", READ|WRITE|CREATE"
+    :read => "sys read, 3, buffer, 1"
+    :write => "sys write, 3, buffer, 1"
+    :unlink(file) => "sys unlink, \"{file.path()}\""
+    :rename(from, to) => "sys rename, \"{from.path()}\", \"{to.path()}\""
+  }
+}
+
+// The file that began at `first` was used while it was at `place`.
+data FileUse { access: policy.Access, place: File, first: File }
+
+// A plain model of one run, which starts with all the files in place.
+fn uses_in(steps: [Step]) -> List<FileUse> {
+  var disk = Map.of(all_files(), file => (file, file)), opened: FileUse? = none
+  var found = List<FileUse>()
+  for step in steps {
+    match step {
+      :stat(place) =>
+        found.push(FileUse { access: :stat, place, first: disk.get(place) else continue })
+      :open(place) => {
+        use = FileUse { access: :read, place, first: disk.get_or_insert(place, place) }
+        found.extend([use, FileUse { ..use, access: :create }])
+        opened = use
+      }
+      :read => found.push(opened else continue)
+      :write => found.push(FileUse { ..(opened else continue), access: :write })
+      :unlink(place) =>
+        found.push(FileUse { access: :delete, place, first: disk.swap_remove(place) else continue })
+      :rename(from, to) => {
+        first = disk.swap_remove(from) else continue
+        disk[to] = first
+        for access in [policy.Access.read, :delete] {
+          found.push(FileUse { access, place: from, first })
+        }
+
+        for access in [policy.Access.write, :create] {
+          found.push(FileUse { access, place: to, first })
+        }
+      }
+    }
+  }
+
+  found
+}
+
+test "a folder's rule has enough different files behind it, however they move" (runs: Runs) {
+  files = all_files().map(file => "file {file.path()} \"\"").join(";")
+  recorder = recorded(runs.map(steps => steps.map(step => step.source()).join(";")), files)
+  all_uses = runs.flat_map(steps => uses_in(steps))
+  for threshold in 2..=3 {
+    for rule in policy_text.parse(recorder.policy(threshold)) {
+      covered = all_uses.filter(use => rule.covers(samples.need(use.access, use.place.path())))
+      file_count = Set.of(covered.map(use => use.first)).size
+      if rule.scope is :folder { expect file_count >= threshold }
+    }
+  }
 }
