@@ -1,7 +1,7 @@
 # Notes
 
 ## Open questions about the spec
-None.
+- **A tool reads three files, and replaces each by renaming the same temporary path over it. Does reading widen?** No, for now. Paths count as one if the last files that were renamed to them, in any run, began at the same path. That can depend on the order of the runs, but it only ever keeps a folder from widening.
 
 ## Rules that must always hold
 1. Every call that succeeded in my training runs is allowed by the policy.
@@ -14,7 +14,7 @@ None.
 
 ## Other rules
 - An open for both reading and writing needs only `read`, and each write through its handle needs `write`. An open that truncates, or that's for writing alone, needs `write` at once.
-- Three files are enough for a folder, unless `--widen-at` says otherwise. They're counted over all the training runs, and separately for each kind of access. A file is known by the first path that it had, so renaming it doesn't make it count again.
+- Three files are enough for a folder, unless `--widen-at` says otherwise. They're counted over all the training runs, and separately for each kind of access. A file is known by the first path that it had, so renaming it doesn't make it count again, and a file that later takes its path isn't credited with its uses.
 - A folder's rule doesn't take in its subfolders. Each has to earn its own.
 - `exec` never widens. Programs are listed one by one, since their folder is likely to hold a shell.
 - `write`, `create` or `delete` widens only if each file in the folder that was read, run or passed to `stat` was also changed in that way. This holds over all the training runs together, in any order.

@@ -53,7 +53,7 @@ Proved, from decoded calls to the list of rules:
 - The recorder keeps all that a successful call needs, and nothing that a failed one does. The rules that are drafted from those needs allow them all, and each rule has one behind it.
 - A call needs permission to change a path just when it asks to change that path, so reading never earns writing.
 - A file that was read or run can be written, created or deleted only if that was seen too, even under a rule for its folder. That includes the program that a run starts with.
-- A folder gets a rule only when enough different paths in it were used in that way. Finding which of them were one file, renamed, is only tested.
+- A folder gets a rule only when enough different paths in it, and enough different files, were used in that way. Following each file through its renames is only tested, against a plain model.
 
 Also proved: no program can crash the processor or the decoding of a call, and a lookup in the decision tree allocates nothing. The compiler checks that a simulated run reaches nothing outside itself, and the command's limits let it read only the files that you name.
 

@@ -5,15 +5,20 @@ import ./policy { Need, Rule }
 // How many different files it takes to earn a rule for their folder.
 pub type Threshold = Int where it >= 2, "has to be at least 2"
 
-// For each path that a file was renamed to, the path that the file had first.
-pub type FirstNames = Map<List<u8>, List<u8>>
+// Tells which paths were the same file. A file is known by the path that it had first.
+pub data Renames {
+  // For each path that files were renamed to, the last of them.
+  first_names: Map<List<u8>, List<u8>> = Map(),
+  // For each need that came from using a renamed file, all the files that it came from.
+  files_used: Map<Need, Set<List<u8>>> = Map(),
+}
 
 // Returns each rule with its evidence, which is the needs that it stands for. `started` has the
 // paths of the programs that the runs began with, which were run though no call asked for them.
 pub fn draft(
   observed: Set<Need>,
   started: [List<u8>],
-  first_names: FirstNames,
+  renames: Renames,
   threshold: Threshold,
 ) -> Map<Rule, List<Need>> {
   // All that was needed is allowed.
@@ -32,7 +37,14 @@ pub fn draft(
   claim every rule, _ in result {
     if rule.scope is :folder {
       rule.access.widens
-        and is_enough(observed.keys().filter(need => rule.covers(need)), first_names, threshold)
+        and is_enough(observed.keys().filter(need => rule.covers(need)), renames, threshold)
+    }
+  }
+
+  // Those are files that were used there, and not just ones that came to their paths later.
+  claim every rule, _ in result {
+    if rule.scope is :folder {
+      count_files(observed.keys().filter(need => rule.covers(need)), renames) >= threshold
     }
   }
 
@@ -57,8 +69,16 @@ pub fn draft(
     }
   }
 
-  earned = earned_rules(observed, first_names, threshold)
+  earned = earned_rules(observed, renames, threshold)
   too_wide = rules_over_inputs(input_paths(observed, started), observed)
+  prove every seen in observed {
+    if seen.access is :read | :stat | :exec {
+      every change in possible_changes(seen.target) {
+        observed.has(change) or too_wide.has(widest_rule(change))
+      }
+    }
+  }
+
   observed.keys().group_by(need => {
     widest = widest_rule(need)
     if earned.has(widest) and not too_wide.has(widest) { widest } else { need.exact_rule() }
@@ -66,9 +86,10 @@ pub fn draft(
 }
 
 // The rules for folders in which enough different files were used.
-fn earned_rules(observed: Set<Need>, first_names: FirstNames, threshold: Threshold) -> Set<Rule> {
+fn earned_rules(observed: Set<Need>, renames: Renames, threshold: Threshold) -> Set<Rule> {
   claim every rule in result {
-    is_enough(observed.keys().filter(need => rule.covers(need)), first_names, threshold)
+    is_enough(observed.keys().filter(need => rule.covers(need)), renames, threshold)
+      and count_files(observed.keys().filter(need => rule.covers(need)), renames) >= threshold
   }
 
   needs = observed.keys()
@@ -80,12 +101,14 @@ fn earned_rules(observed: Set<Need>, first_names: FirstNames, threshold: Thresho
   var earned = Set<Rule>()
   for widest, group in neighbors {
     invariant every rule in earned {
-      is_enough(needs.filter(need => rule.covers(need)), first_names, threshold)
+      is_enough(needs.filter(need => rule.covers(need)), renames, threshold)
+        and count_files(needs.filter(need => rule.covers(need)), renames) >= threshold
     }
 
     if widest.scope is :folder
         and group.size >= threshold
-        and count_files(group, first_names) >= threshold {
+        and count_paths(group, renames) >= threshold
+        and count_files(group, renames) >= threshold {
       prove widest_rule(group[0]) == widest
       proof filter_same(needs, need => widest_rule(need) == widest, need => widest.covers(need))
       earned.add(widest)
@@ -96,17 +119,25 @@ fn earned_rules(observed: Set<Need>, first_names: FirstNames, threshold: Thresho
 }
 
 // There are enough different paths, even when all the names of a renamed file count as one.
-spec fn is_enough(needs: [Need], first_names: FirstNames, threshold: Int) -> Bool {
+spec fn is_enough(needs: [Need], renames: Renames, threshold: Int) -> Bool {
   needs.size >= threshold
-    and Set.of(needs.map(need => first_name(first_names, need.target))).size >= threshold
+    and Set.of(needs.map(need => renames.first_name(need.target))).size >= threshold
 }
 
-fn count_files(needs: [Need], first_names: FirstNames) -> Size {
-  Set.of(needs.map(need => first_name(first_names, need.target))).size
+// Paths that ended up with the same file count as one.
+fn count_paths(needs: [Need], renames: Renames) -> Size {
+  Set.of(needs.map(need => renames.first_name(need.target))).size
 }
 
-pub fn first_name(first_names: FirstNames, path: [u8]) -> List<u8> {
-  first_names.get(path) else path
+fn count_files(needs: [Need], renames: Renames) -> Size {
+  Set.of(needs.flat_map(need => renames.files_behind(need))).size
+}
+
+pub fn Renames.first_name(self, path: [u8]) -> List<u8> { @first_names.get(path) else path }
+
+pub fn Renames.files_behind(self, need: Need) -> List<List<u8>> {
+  files = @files_used.get(need) else return [need.target]
+  files.keys()
 }
 
 // The files that were read, run or passed to `stat`.

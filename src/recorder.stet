@@ -1,5 +1,5 @@
 // Collects what the training runs needed, and writes the draft policy with its evidence.
-import ./draft { FirstNames, Threshold }
+import ./draft { Renames, Threshold }
 import ./evidence { Evidence }
 import ./kernel { Command }
 import ./names
@@ -13,7 +13,7 @@ const files_to_name = 6
 pub type Recorder {
   started: List<List<u8>>,  // The path of each run's first program.
   observed: Map<Need, Evidence> = Map(),
-  first_names: FirstNames = Map(),
+  renames: Renames = Renames {},
   failed_calls: Size = 0,
 }
 
@@ -41,16 +41,33 @@ pub fn Recorder.record(edit self, run: Int, call: TracedCall) {
   }
 
   if call.request is :rename(source, target) {
-    @first_names[target] = draft.first_name(@first_names, source)
+    @renames.first_names[target] = @renames.first_name(source)
   }
 
   for need in needs.of(call.request, call.origin) {
+    if call.renamed_from is not none or not @renames.files_used.is_empty() {
+      @note_file(need, call.renamed_from)
+    }
+
     @observed.get_or_insert_by(need, () => Evidence()).add(run, call)
   }
 }
 
+// Keeps which file a need has come from, before the need itself is kept.
+fn Recorder.note_file(edit self, need: Need, renamed_from: [u8]?) {
+  if edit @renames.files_used.get(need) is some(files) {
+    files.add(renamed_from else need.target)
+  } else if renamed_from is some(first_path) {
+    edit files = @renames.files_used.get_or_insert(need, Set())
+    files.add(first_path)
+
+    // Any earlier call used the file that began at this path.
+    if @observed.has(need) { files.add(need.target) }
+  }
+}
+
 pub fn Recorder.policy(self, threshold: Threshold) -> Text {
-  var rules = draft.draft(Set.of(@observed.keys()), @started, @first_names, threshold).into_list()
+  var rules = draft.draft(Set.of(@observed.keys()), @started, @renames, threshold).into_list()
   rules.sort_by(((rule, _)) => (Int(rule.access), rule.target[..]))
 
   var text =

@@ -47,6 +47,11 @@ test "three files still widen their folder if they're replaced after their use" 
   expect recorded([source], files).policy(3).contains("stat /*")
 }
 
+test "two files that swap their names count as two" {
+  source = `sys rename, "d/c", "c"; sys rename, "d/a", "d/c"; sys rename, "c", "d/a"`
+  expect recorded([source], `file /d/a ""; file /d/c ""`).policy(2).contains("write /d/*")
+}
+
 test "three files that are renamed into a folder do widen it" {
   var source = `sys mkdir, "out"`
   for name in ["x", "y", "z"] {
@@ -97,6 +102,8 @@ fn Step.source(self) -> Text {
 // The file that began at `first` was used while it was at `place`.
 data FileUse { access: policy.Access, place: File, first: File }
 
+fn FileUse.need(self) -> Need { samples.need(@access, @place.path()) }
+
 // A plain model of one run, which starts with all the files in place.
 fn uses_in(steps: [Step]) -> List<FileUse> {
   var disk = Map.of(all_files(), file => (file, file)), opened: FileUse? = none
@@ -135,9 +142,16 @@ test "a folder's rule has enough different files behind it, however they move" (
   files = all_files().map(file => "file {file.path()} \"\"").join(";")
   recorder = recorded(runs.map(steps => steps.map(step => step.source()).join(";")), files)
   all_uses = runs.flat_map(steps => uses_in(steps))
+  for use in all_uses {
+    expected = all_uses
+      .filter(other => other.need() == use.need())
+      .map(other => other.first.path().into_bytes())
+    expect Set.of(recorder.renames.files_behind(use.need())) == Set.of(expected)
+  }
+
   for threshold in 2..=3 {
     for rule in policy_text.parse(recorder.policy(threshold)) {
-      covered = all_uses.filter(use => rule.covers(samples.need(use.access, use.place.path())))
+      covered = all_uses.filter(use => rule.covers(use.need()))
       file_count = Set.of(covered.map(use => use.first)).size
       if rule.scope is :folder { expect file_count >= threshold }
     }

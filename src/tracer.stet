@@ -9,7 +9,12 @@ import ./machine { Machine }
 pub type Object = console | pipe | file(path: List<u8>) | connection(address: Text)
 
 // What a handle leads to, and the process and number that it was first opened with.
-pub data Origin { object: Object, pid: Pid, handle: Handle }
+pub data Origin {
+  object: Object,
+  pid: Pid,
+  handle: Handle,
+  renamed_from: List<u8>? = none,  // A file's first path, if it was renamed before it was opened.
+}
 
 pub data TracedCall {
   pid: Pid,
@@ -17,6 +22,7 @@ pub data TracedCall {
   request: read Request,
   outcome: Outcome,
   origin: read Origin?,  // It's none unless the call is on a handle that's open.
+  renamed_from: [u8]?,   // Its file's first path, if this or an earlier call renamed it.
   memory: [u8],
 }
 
@@ -24,13 +30,20 @@ pub type Traced = call(TracedCall) | crash(Pid, Fault, address: u32)
 
 type Slot { origin: Frozen<Origin>, closes_on_exec: Bool = false }
 type Process { program: List<u8>, handles: List<Slot?> = List.filled(max_handles, none) }
-type Tracer { processes: Map<Pid, Process> }
+
+type Tracer {
+  processes: Map<Pid, Process>,
+  // For each renamed file, by the path that it has now.
+  first_paths: Map<List<u8>, List<u8>> = Map(),
+}
 
 // Runs a command as `kernel.run` does, and passes each call to `visit` with its handle explained.
 pub fn run<E>(machine: Machine, command: Command, max_steps: Size?, visit: fn(Traced) fails E) -> u8
     fails E | Unfinished uses nothing {
   var first = Process { program: command.path }
-  for handle in 0..kernel.console_handles { first.open(kernel.first_pid, handle, :console) }
+  for handle in 0..kernel.console_handles {
+    first.open(Origin { object: :console, pid: kernel.first_pid, handle })
+  }
 
   var tracer = Tracer { processes: Map.of_pairs([(kernel.first_pid, first)]) }
   kernel.run(machine, command, max_steps, (pid, event, memory) => {
@@ -45,9 +58,33 @@ fn Tracer.explain(self, pid: Pid, event: Event, memory: [u8]) -> Traced {
     :call(request, outcome) => {
       process = @processes[pid]
       origin = process.origin(request)
-      :call(TracedCall { pid, program: process.program, request, outcome, origin, memory })
+      renamed_from = @renamed_from(request, origin)
+      :call(TracedCall {
+        pid,
+        program: process.program,
+        request,
+        outcome,
+        origin,
+        renamed_from,
+        memory,
+      })
     }
   }
+}
+
+fn Tracer.renamed_from(self, request: Request, origin: read Origin?) -> [u8]? {
+  match request {
+    :open(path, _) | :stat(path) | :unlink(path) => @first_path(path)
+    :rename(source, _) => @first_path(source) else source
+    :read(_, _) | :write(_, _) => try (try origin).renamed_from
+    else => none
+  }
+}
+
+fn Tracer.first_path(self, path: [u8]) -> [u8]? {
+  // Most runs rename nothing, and needn't hash the path.
+  if @first_paths.is_empty() { return none }
+  try @first_paths.get(path)
 }
 
 fn Process.origin(self, request: Request) -> read Origin? {
@@ -64,17 +101,25 @@ fn Tracer.follow(edit self, pid: Pid, event: Event, memory: [u8]) {
     :call(_, :error(_)) => {}
     :crash(_, _) | :call(:exit(_), _) => @processes.swap_remove(pid)
     :call(:fork, :ok(child)) => @processes[child] = copy @processes[pid]
+    :call(:open(path, flags), :ok(handle)) => {
+      origin = Origin { object: :file(path), pid, handle, renamed_from: @first_path(path) }
+      @processes[pid].open(origin, flags.has(:close_on_exec))
+    }
+    :call(:rename(source, target), _) => {
+      first_path = @first_paths.swap_remove(source) else source
+      @first_paths[target] = first_path
+    }
+    :call(:unlink(path), _) => @first_paths.swap_remove(path)
     :call(request, :ok(value)) => @processes[pid].follow(pid, request, value, memory)
   }
 }
 
 fn Process.follow(edit self, pid: Pid, request: Request, value: Size, memory: [u8]) {
   match request {
-    :open(path, flags) => @open(pid, value, :file(path), flags.has(:close_on_exec))
-    :connect(address) => @open(pid, value, :connection(address))
+    :connect(address) => @open(Origin { object: :connection(address), pid, handle: value })
     :pipe(buffer) => {
-      @open(pid, memory.load_le32(buffer.start), :pipe)
-      @open(pid, memory.load_le32(buffer.start + 4), :pipe)
+      @open(Origin { object: :pipe, pid, handle: memory.load_le32(buffer.start) })
+      @open(Origin { object: :pipe, pid, handle: memory.load_le32(buffer.start + 4) })
     }
     :close(handle) => @handles[handle] = none
     :dup(source) => @duplicate(source, value)
@@ -85,19 +130,15 @@ fn Process.follow(edit self, pid: Pid, request: Request, value: Size, memory: [u
         if slot?.closes_on_exec == true { slot = none }
       }
     }
-    :exit(_) | :fork | :wait(_) | :read(_, _) | :write(_, _) | :stat(_) | :list(_, _, _) => {}
-    :chdir(_) | :mkdir(_) | :rmdir(_) | :unlink(_) | :rename(_, _) | :invalid(_, _) => {}
+    :exit(_) | :fork | :open(_, _) | :unlink(_) | :rename(_, _) => {}  // `Tracer.follow` has these.
+    :wait(_) | :read(_, _) | :write(_, _) | :stat(_) | :list(_, _, _) => {}
+    :chdir(_) | :mkdir(_) | :rmdir(_) | :invalid(_, _) => {}
   }
 }
 
-fn Process.open(
-  edit self,
-  pid: Pid,
-  handle: Handle,
-  take object: Object,
-  closes_on_exec: Bool = false,
-) {
-  @handles[handle] = Slot { origin: Frozen.of(Origin { object, pid, handle }), closes_on_exec }
+fn Process.open(edit self, take origin: Origin, closes_on_exec: Bool = false) {
+  handle = origin.handle
+  @handles[handle] = Slot { origin: Frozen.of(origin), closes_on_exec }
 }
 
 fn Process.duplicate(edit self, source: Handle, target: Handle) {
