@@ -130,6 +130,15 @@ fn count_paths(needs: [Need], renames: Renames) -> Size {
 }
 
 fn count_files(needs: [Need], renames: Renames) -> Size {
+  // No file counts twice: any set that has them all is at least this large.
+  claim every files: Set<List<u8>> {
+    if every need in needs {
+      every file in renames.files_behind(need) { files.has(file) }
+    } {
+      result <= files.size
+    }
+  }
+
   Set.of(needs.flat_map(need => renames.files_behind(need))).size
 }
 
