@@ -8,6 +8,9 @@ pub const plain_calls: List<Call> = [:exit, :fork, :wait, :close, :dup, :dup2, :
 
 // `origin` is what the call's handle leads to, if it has one.
 pub fn of(request: Request, origin: read Origin?) -> List<Need> {
+  // A call needs just what README.md's table of rules says, on just the file that it uses.
+  claim every need: Need { result.has(need) == is_needed(request, origin, need) }
+
   // No call gets by without a rule.
   claim not result.is_empty()
 
@@ -50,6 +53,66 @@ pub fn of(request: Request, origin: read Origin?) -> List<Need> {
     }
     :connect(address) => [to(:connect, address)]
     :invalid(_, _) => [invalid()]
+  }
+}
+
+// README.md's table of rules, a row at a time.
+spec fn is_needed(request: Request, origin: read Origin?, need: Need) -> Bool {
+  target = need.target
+  match need.access {
+    :read => match request {
+      :open(path, flags) => path == target and flags.has(:read)
+      :read(_, _) => leads_to(origin, target)
+      :rename(source, _) => source == target
+      else => false
+    }
+    :write => match request {
+      :open(path, flags) => path == target and (flags.has(:truncate) or not flags.has(:read))
+      :write(_, _) => leads_to(origin, target)
+      :rename(_, path) => path == target
+      else => false
+    }
+    :create => match request {
+      :open(path, flags) => path == target and flags.has(:create)
+      :rename(_, path) => path == target
+      else => false
+    }
+    :delete => request is :unlink(path) | :rename(path, _) and path == target
+    :exec => request is :exec(path, _) and path == target
+    :stat => request is :stat(path) and path == target
+    :list => request is :list(path, _, _) and path == target
+    :chdir => request is :chdir(path) and path == target
+    :mkdir => request is :mkdir(path) and path == target
+    :rmdir => request is :rmdir(path) and path == target
+    :connect => match request {
+      :connect(address) => address.bytes == target
+      :read(_, _) | :write(_, _) =>
+        origin is some(opened) and opened.object is :connection(address) and address.bytes == target
+      else => false
+    }
+    :call => match request {
+      :exit(_) => target == "exit".bytes
+      :fork => target == "fork".bytes
+      :wait(_) => target == "wait".bytes
+      :close(_) => target == "close".bytes
+      :dup(_) => target == "dup".bytes
+      :dup2(_, _) => target == "dup2".bytes
+      :pipe(_) => target == "pipe".bytes
+      :read(_, _) | :write(_, _) => origin is none and target == "invalid".bytes
+      :invalid(_, _) => target == "invalid".bytes
+      else => false
+    }
+  }
+}
+
+// Whether a handle is open on that file, or on a pipe or the console if the target says so.
+spec fn leads_to(origin: read Origin?, target: [u8]) -> Bool {
+  opened = origin else return false
+  match opened.object {
+    :file(path) => target == path
+    :pipe => target == "pipe".bytes
+    :console => target == "console".bytes
+    :connection(_) => false
   }
 }
 

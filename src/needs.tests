@@ -18,6 +18,16 @@ test needed {
   `sys open, "a", READ|WRITE; sys write, 3, 0, 1` => "write /a"
   `sys rename, "a", "b"`                          => "read /a, delete /a, write /b, create /b"
   `sys unlink, "x/../a"`                          => "delete /a"
+  `sys open, "a", READ; sys read, 3, buffer, 1`   => "read /a"
+  `sys open, "a", READ|WRITE|CREATE`              => "read /a, create /a"
+  `sys open, "a", WRITE|APPEND`                   => "write /a"
+  `sys exec, "a", "b"`                            => "exec /a"
+  `sys stat, "a"`                                 => "stat /a"
+  `sys list, "bin", 0, buffer, 64`                => "list /bin"
+  `sys chdir, "bin"`                              => "chdir /bin"
+  `sys mkdir, "d"`                                => "mkdir /d"
+  `sys rmdir, "d"`                                => "rmdir /d"
+  `sys dup, 0`                                    => "call dup"
   `sys pipe, buffer; sys write, 4, 0, 1`          => "write pipe"
   `sys read, 0, buffer, 1`                        => "read console"
   `sys read, 9, buffer, 1`                        => "call invalid"
