@@ -21,6 +21,8 @@ pub data Command { path: List<u8>, argument: List<u8> }
 
 // Reads a program's path, and then its argument after a space.
 pub fn Command.parse(line: [u8]) -> Command {
+  claim names.is_resolved(result.path)
+
   (path, argument) = line.cut(' ')
   Command { path: names.resolve("/", path), argument: argument else [] }
 }
@@ -40,6 +42,8 @@ type Process {
   handles: [Slot?; max_handles],
   waiting_on: Request? = none,
 }
+  claim names.is_resolved(@working_folder)
+  claim if @waiting_on is some(request) { request.is_resolved() }
 
 type Kernel {
   streams: Streams,
@@ -147,6 +151,9 @@ fn Kernel.attempt<E>(
   take request: Request,
   observe: fn(Pid, Event, [u8]) fails E,
 ) -> Bool fails E {
+  // Every path that's acted on or reported is resolved, however the program spelled it.
+  proved require request.is_resolved()
+
   outcome = @outcome(edit process, request) else {
     process.waiting_on = request
     return false
@@ -162,12 +169,16 @@ fn Kernel.attempt<E>(
 }
 
 fn Kernel.outcome(edit self, edit process: Process, request: Request) -> Outcome? {
+  proved require request.is_resolved()
+
   value = @serve(edit process, request) catch errno { return :error(errno) }
   :ok(try value)
 }
 
 // Returns the call's result, or none if it has to wait. A call that waits or fails changes nothing.
 fn Kernel.serve(edit self, edit process: Process, request: Request) -> Size? {
+  proved require request.is_resolved()
+
   match request {
     :exit(_) => {}
     :fork => return @fork(process)
