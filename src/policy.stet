@@ -37,5 +37,14 @@ pub fn Rule.covers(self, need: Need) -> Bool {
   }
 }
 
-// This defines what a list of rules allows. The decision tree gives the same answers faster.
-pub fn allows(rules: [Rule], need: Need) -> Bool { rules.any(rule => rule.covers(need)) }
+// This defines what a list of rules allows.
+pub spec fn is_allowed(rules: [Rule], need: Need) -> Bool {
+  any rule in rules { rule.covers(need) }
+}
+
+// A plain search. The decision tree gives the same answers faster.
+pub fn allows(rules: [Rule], need: Need) -> Bool {
+  claim result == is_allowed(rules, need)
+
+  rules.any(rule => rule.covers(need))
+}

@@ -1,6 +1,8 @@
 // A policy compiled for quick checks. The first decision is the kind of access, and each later one
 // is a byte of the target, so a check's cost follows the target's length and not the number of
 // rules. Bytes that leave no choice are compared as one run, as in a radix tree.
+part proofs/tree
+
 import ./names
 import ./policy { Access, Need, Rule }
 
@@ -16,56 +18,153 @@ type Node {
 }
 
 pub type Tree {
-  nodes: List<Node> = [],  // It begins with a root for each Access.
+  nodes: List<Node>,  // It begins with a root for each Access.
   // The byte that leads to each node. They're kept apart so that choosing a child is a byte search.
+  branch_bytes: List<u8>,
+  labels: List<u8>,
+  pub readonly rules: ProofOnly<List<Rule>>,
+  prefixes: ProofOnly<List<Prefix>>,  // What leads to each node.
+}
+  claim @nodes.size == @prefixes.size == @branch_bytes.size and has_roots(@prefixes)
+  claim every index, node in @nodes {
+    is_built(node, @prefixes[index], @rules, @labels, @branch_bytes, @prefixes)
+  }
+
+// A tree whose last nodes are still in the queue.
+type Builder {
+  nodes: List<Node> = [],
   branch_bytes: List<u8> = [],
   labels: List<u8> = [],
+  queue: Deque<Pending> = Deque(),
+  prefixes: ProofOnly<List<Prefix>> = proof_only([]),
 }
 
 // A node that's still to be built, for some sorted rules that agree on their first `depth` bytes.
 type Pending { start: Size, end: Size, depth: Size }
 
 pub fn compile(rules: [Rule]) -> Tree {
+  claim result.rules == rules
+
   sorted = rules.sorted_by(rule => (Int(rule.access), rule.target[..]))
-  var tree = Tree {}, queue = Deque<Pending>()
-  for access in Access.all {
+  prove is_in_order(sorted)
+  var builder = Builder {}
+  for done, access in Access.all {
+    invariant builder.nodes.is_empty() and builder.prefixes.size == done
+    invariant every root, prefix in builder.prefixes {
+      Int(prefix.access) == root and prefix.bytes.is_empty()
+    }
+
+    invariant builder.is_waiting_for(builder.queue.items(), sorted)
+
     start = sorted.partition_point(rule => Int(rule.access) < Int(access))
     end = sorted.partition_point(rule => Int(rule.access) <= Int(access))
-    queue.push_back(Pending { start, end, depth: 0 })
-    tree.branch_bytes.push(0)  // No byte leads to a root.
+    prove is_group(Pending { start, end, depth: 0 }, Prefix { access, bytes: [] }, sorted)
+    builder.queue.push_back(Pending { start, end, depth: 0 })
+    builder.branch_bytes.push(0)  // No byte leads to a root.
+    builder.prefixes = proof_only(builder.prefixes + [Prefix { access, bytes: [] }])
   }
 
   // Building breadth first is what keeps each node's children together.
-  while queue.pop_front() is some(pending) { tree.add_node(sorted, pending, edit queue) }
-  tree
+  while builder.queue.pop_front() is some(pending) {
+    invariant has_roots(builder.prefixes) and builder.is_right_so_far(sorted)
+    invariant builder.is_waiting_for(builder.queue.items(), sorted)
+
+    builder.add_node(sorted, pending)
+  }
+
+  Builder { nodes, branch_bytes, labels, prefixes, .. } = take builder
+  prove every index, node in nodes {
+    is_built(node, prefixes[index], rules, labels, branch_bytes, prefixes)
+  } by {
+    order_is_ignored(node, prefixes[index], sorted, rules, labels, branch_bytes, prefixes)
+  }
+
+  Tree { nodes, branch_bytes, labels, rules: proof_only(rules), prefixes }
 }
 
-fn Tree.add_node(edit self, sorted: [Rule], pending: Pending, edit queue: Deque<Pending>) {
+fn Builder.add_node(edit self, sorted: [Rule], pending: Pending) {
+  proved require is_in_order(sorted) and @is_right_so_far(sorted)
+  proved require @is_waiting_for([pending] + @queue.items(), sorted)
+  claim @is_right_so_far(sorted) and @is_waiting_for(@queue.items(), sorted)
+  claim (old @prefixes).is_prefix_of(@prefixes)
+
+  spec before = self
+  spec prefix = @prefixes[@nodes.size]
+  prove is_group(pending, prefix, sorted)
   group = sorted[pending.start..pending.end]
-  label = shared_prefix(group)[pending.depth..]
+  shared = shared_prefix(group)
+  label = shared[pending.depth..]
   depth = pending.depth + label.size
+  spec here = prefix.followed_by(label)
+  proof share_label(sorted, pending, prefix, shared)
+  proof next_bytes_rise(sorted, pending.start, pending.end, here)
+  prove group.is_partitioned(rule => rule.target.size == depth)
   ending_here = group[..group.partition_point(rule => rule.target.size == depth)]
+  spec first = pending.start + ending_here.size
+  prove every index in pending.start..pending.end {
+    (sorted[index].target.size == depth) == (index < first)
+  }
 
   children_start = u32(@branch_bytes.size)
   var start = pending.start + ending_here.size
   while start < pending.end {
+    invariant first <= start <= pending.end
+    invariant @nodes == before.nodes and @labels == before.labels
+    invariant before.prefixes.is_prefix_of(@prefixes)
+      and before.branch_bytes.is_prefix_of(@branch_bytes)
+    invariant @prefixes.size == @branch_bytes.size == @nodes.size + 1 + @queue.size
+    invariant every index, waiting in @queue.items() {
+      is_group(waiting, @prefixes[@nodes.size + 1 + index], sorted)
+    }
+
+    invariant every child in children_start..@prefixes.size {
+      @prefixes[child] == here.followed_by([@branch_bytes[child]])
+    }
+
+    invariant every index in first..start {
+      @branch_bytes[children_start..].has(sorted[index].target[depth])
+    }
+
+    invariant start == first
+      or start == pending.end
+      or sorted[start - 1].target[depth] < sorted[start].target[depth]
+
     byte = sorted[start].target[depth]
     end = start + sorted[start..pending.end].partition_point(rule => rule.target[depth] == byte)
+    prove start < end
+    prove every index in first..pending.end {
+      (sorted[index].target[depth] == byte) == (start <= index < end)
+    }
+
+    prove is_group(Pending { start, end, depth: depth + 1 }, here.followed_by([byte]), sorted) by {
+      prove every rule in sorted {
+        here.followed_by([byte]).begins(rule)
+          == (here.begins(rule) and rule.target.get(depth) == byte)
+      }
+    }
+
     @branch_bytes.push(byte)
-    queue.push_back(Pending { start, end, depth: depth + 1 })
+    @queue.push_back(Pending { start, end, depth: depth + 1 })
+    @prefixes = proof_only(@prefixes + [here.followed_by([byte])])
     start = end
   }
 
-  @nodes.push(Node {
+  node = Node {
     label_start: u32(@labels.size),
     label_end: u32(@labels.size + label.size),
     children_start,
     children_end: u32(@branch_bytes.size),
     allows_exact: ending_here.any(rule => rule.scope is :exact),
     allows_folder: ending_here.any(rule => rule.scope is :folder),
-  })
+  }
 
+  prove every index, rule in sorted { here.is_all_of(rule) == (pending.start <= index < first) }
+  prove decides(node, prefix, here, @branch_bytes[children_start..], sorted)
   @labels.extend(label)
+  prove @labels[node.label_start..node.label_end] == label
+  prove is_built(node, prefix, sorted, @labels, @branch_bytes, @prefixes)
+  proof stays_built(before, self, sorted)
+  @nodes.push(node)
 }
 
 fn shared_prefix(sorted: [Rule]) -> [u8] {
@@ -75,12 +174,25 @@ fn shared_prefix(sorted: [Rule]) -> [u8] {
 
 fn Tree.label(self, node: Node) -> [u8] { @labels[node.label_start..node.label_end] }
 
-// Gives the answer that `policy.allows` would for the rules that were compiled.
 pub fn Tree.allows(self, need: Need) -> Bool {
+  // It allows just what the rules that were compiled do.
+  claim result == policy.is_allowed(@rules, need)
+
+  claim never panics
+  claim terminates
   claim never allocates
 
   var node = @nodes[Int(need.access)], depth = 0
+  spec var index = Int(need.access)
   loop {
+    invariant 0 <= index < @nodes.size and node == @nodes[index] and 0 <= depth <= need.target.size
+    invariant @prefixes[index] == Prefix { access: need.access, bytes: need.target[..depth] }
+    invariant every rule in @rules {
+      if rule.covers(need) { @prefixes[index].begins(rule) }
+    }
+
+    decreases need.target.size - depth
+
     label = @label(node)
     if not need.target[depth..].starts_with(label) { return false }
     depth += label.size
@@ -89,6 +201,7 @@ pub fn Tree.allows(self, need: Need) -> Bool {
 
     branches = @branch_bytes[node.children_start..node.children_end]
     branch = branches.find(need.target[depth]) else return false
+    spec index = node.children_start + branch
     node = @nodes[node.children_start + branch]
     depth += 1
   }
