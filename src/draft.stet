@@ -144,7 +144,13 @@ fn count_files(needs: [Need], renames: Renames) -> Size {
 
 pub fn Renames.first_name(self, path: [u8]) -> List<u8> { @first_names.get(path) else path }
 
+pub spec fn Renames.is_behind(self, file: [u8], need: Need) -> Bool {
+  if @files_used.get(need) is some(files) { files.has(file) } else { file == need.target }
+}
+
 pub fn Renames.files_behind(self, need: Need) -> List<List<u8>> {
+  claim every file: List<u8> { result.has(file) == @is_behind(file, need) }
+
   files = @files_used.get(need) else return [need.target]
   files.keys()
 }

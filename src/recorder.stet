@@ -10,16 +10,33 @@ import ./tracer { TracedCall }
 
 const files_to_name = 6
 
+// A successful call had this need, and its file was the one that began at the path `file`.
+data Use { need: Need, file: List<u8> }
+
 pub type Recorder {
   started: List<List<u8>>,  // The path of each run's first program.
   observed: Map<Need, Evidence> = Map(),
   renames: Renames = Renames {},
   failed_calls: Size = 0,
+  history: ProofOnly<List<Use>> = proof_only([]),
+}
+  claim sums_up(@history, @observed, @renames)
+
+// What's kept is just the needs in the history, and for each one just the files that it came from.
+spec fn sums_up(history: [Use], observed: Map<Need, Evidence>, renames: Renames) -> Bool {
+  (every need: Need {
+    observed.has(need) == any use in history { use.need == need }
+  })
+    and (every need, _ in renames.files_used { observed.has(need) })
+    and every use: Use {
+      history.has(use) == (observed.has(use.need) and renames.is_behind(use.file, use.need))
+    }
 }
 
 // It takes the training runs' commands, since no call shows that their programs were run.
 pub fn Recorder.new(commands: [Command]) -> Recorder {
-  claim result.observed.is_empty()
+  claim result.observed.is_empty() and result.history.is_empty()
+  claim result.renames.first_names.is_empty()
   claim every command in commands { result.started.has(command.path) }
 
   Recorder { started: commands.map(command => command.path) }
@@ -35,6 +52,21 @@ pub fn Recorder.record(edit self, run: Int, call: TracedCall) {
 
   claim @started == old @started
 
+  // Each of those needs is put down to the file that the call used.
+  claim @history
+    == old @history
+      + if call.outcome is :ok(_) { uses_by(call, needs.of(call.request, call.origin)) } else { [] }
+
+  // A successful rename gives its target the first name of its source, and nothing else changes
+  // one.
+  claim every path: List<u8> {
+    if call.outcome is :ok(_) and call.request is :rename(source, target) and path == target {
+      @renames.first_name(path) == (old @renames).first_name(source)
+    } else {
+      @renames.first_name(path) == (old @renames).first_name(path)
+    }
+  }
+
   if call.outcome is :error(_) {
     @failed_calls += 1
     return
@@ -44,25 +76,41 @@ pub fn Recorder.record(edit self, run: Int, call: TracedCall) {
     @renames.first_names[target] = @renames.first_name(source)
   }
 
-  for need in needs.of(call.request, call.origin) {
+  needed = needs.of(call.request, call.origin)
+  spec first_names = @renames.first_names
+  for done, need in needed {
+    invariant identical(@renames.first_names, first_names)
+    invariant @history == old @history + uses_by(call, needed[..done])
+    invariant sums_up(@history, @observed, @renames)
+
     if call.renamed_from is not none or not @renames.files_used.is_empty() {
-      @note_file(need, call.renamed_from)
+      note_file(edit @renames, need, call.renamed_from, @observed)
     }
 
     @observed.get_or_insert_by(need, () => Evidence()).add(run, call)
+    @history = proof_only(@history + uses_by(call, [need]))
   }
 }
 
-// Keeps which file a need has come from, before the need itself is kept.
-fn Recorder.note_file(edit self, need: Need, renamed_from: [u8]?) {
-  if edit @renames.files_used.get(need) is some(files) {
+spec fn uses_by(call: TracedCall, needed: [Need]) -> List<Use> {
+  needed.map(need => Use { need, file: call.renamed_from else need.target })
+}
+
+// Keeps which file a need has come from, before the need itself is kept in `observed`.
+fn note_file(
+  edit renames: Renames,
+  need: Need,
+  renamed_from: [u8]?,
+  observed: Map<Need, Evidence>,
+) {
+  if edit renames.files_used.get(need) is some(files) {
     files.add(renamed_from else need.target)
   } else if renamed_from is some(first_path) {
-    edit files = @renames.files_used.get_or_insert(need, Set())
+    edit files = renames.files_used.get_or_insert(need, Set())
     files.add(first_path)
 
     // Any earlier call used the file that began at this path.
-    if @observed.has(need) { files.add(need.target) }
+    if observed.has(need) { files.add(need.target) }
   }
 }
 
