@@ -129,7 +129,7 @@ fn count_paths(needs: [Need], renames: Renames) -> Size {
   Set.of(needs.map(need => renames.first_name(need.target))).size
 }
 
-fn count_files(needs: [Need], renames: Renames) -> Size {
+pub fn count_files(needs: [Need], renames: Renames) -> Size {
   // No file counts twice: any set that has them all is at least this large.
   claim every files: Set<List<u8>> {
     if every need in needs {
