@@ -31,6 +31,10 @@ fn parse_rule(edit input: Scanner) -> Rule {
 
   // A rule that no call could match is a slip, which the administrator would want to hear of.
   if not can_match(rule) { fail input.error("expected {expected_target(access)}") }
+  if is_too_long(rule) {
+    fail input.error("a call's path has at most {calls.max_string_size.with_commas()} bytes")
+  }
+
   rule
 }
 
@@ -44,6 +48,11 @@ fn can_match(rule: Rule) -> Bool {
       not path.has(0) and names.resolve("/", path) == path
     }
   }
+}
+
+// A folder's rule has to leave room for a name.
+fn is_too_long(rule: Rule) -> Bool {
+  rule.target.size + Int(rule.scope is :folder) > calls.max_string_size
 }
 
 fn expected_target(access: Access) -> Text {
