@@ -1,10 +1,11 @@
 // A policy as text, with a rule on each line: an access and a target, as in `read /usr/include/*`.
-import scan { Scanner }
 import ./calls
 import ./names
 import ./needs
-import ./policy { Access, Rule }
-import ./syntax
+import ./policy { Access, Need, Rule }
+import ./syntax { SyntaxError }
+
+const byte_order_mark = "\u{feff}"
 
 pub fn rule_text(rule: Rule) -> Text {
   wildcard = if rule.scope is :folder { "*" } else { "" }
@@ -12,30 +13,116 @@ pub fn rule_text(rule: Rule) -> Text {
 }
 
 pub fn parse(text: Str) -> List<Rule> {
-  var rules = List<Rule>()
-  syntax.each_statement(text.lines(), 1, (edit input) => rules.push(parse_rule(edit input)))
+  spec body = text.trim_prefix(byte_order_mark).bytes
+
+  // It gives the rules that the text lists, in order, and no others.
+  claim if succeeds {
+    lists(body, result) and every rule in result { is_usable(rule) }
+  }
+
+  // It refuses a text only if that has a mistake.
+  claim every listed: List<Rule> {
+    if lists(body, listed) and every rule in listed { is_usable(rule) } {
+      succeeds and result == listed
+    }
+  }
+
+  var rules = List<Rule>(), number = 0
+  spec var done: List<Statement> = []
+  for line in text.trim_prefix(byte_order_mark).bytes.split('\n') {
+    invariant done + statements_on(_rest.remaining()) == statements(body)
+    invariant spell(done, rules) and every rule in rules { is_usable(rule) }
+
+    number += 1
+    words = line.cut('#').0.words().list()
+    if words.is_empty() { continue }
+    prove statements(body).get(rules.size) == words
+    rules.push(parse_rule(words, number))
+    spec done = done + [words]
+  }
+
   rules
 }
 
-fn parse_rule(edit input: Scanner) -> Rule {
-  access = Access.from_name(syntax.word(edit input))
-    else fail input.error("expected one of {Access.all.map(each => each.name).join(", ")}")
-
-  (written, after_star) = syntax.word(edit input).cut('*')
-  if after_star is some(rest) and not (rest.is_empty() and written.ends_with("/")) {
-    fail input.error("a * has to be the whole of a path's last name")
+fn parse_rule(words: [[u8]], line: Int) -> Rule {
+  claim if succeeds { spells(words, result) and is_usable(result) }
+  claim every rule: Rule {
+    if spells(words, rule) and is_usable(rule) { succeeds and result == rule }
   }
 
-  target = written.bytes.percent_decode() else fail input.error("a % needs two hex digits after it")
+  access = Access.all.first_where(each => words.first() == each.name.bytes) else fail SyntaxError {
+    line,
+    message: "expected one of {Access.all.map(each => each.name).join(", ")}",
+  }
+
+  word = words.get(1) else []
+  (written, after_star) = word.cut('*')
+  if after_star is some(rest) and not (rest.is_empty() and written.ends_with("/")) {
+    fail SyntaxError { line, message: "a * has to be the whole of a path's last name" }
+  }
+
+  target = written.percent_decode()
+    else fail SyntaxError { line, message: "a % needs two hex digits after it" }
   rule = Rule { access, target, scope: if after_star is none { :exact } else { :folder } }
 
   // A rule that no call could match is a slip, which the administrator would want to hear of.
-  if not can_match(rule) { fail input.error("expected {expected_target(access)}") }
+  if not can_match(rule) {
+    fail SyntaxError { line, message: "expected {expected_target(access)}" }
+  }
+
   if is_too_long(rule) {
-    fail input.error("a call's path has at most {calls.max_string_size.with_commas()} bytes")
+    fail SyntaxError {
+      line,
+      message: "a call's path has at most {calls.max_string_size.with_commas()} bytes",
+    }
+  }
+
+  if words.size > 2 or not is_plain(word) {
+    fail SyntaxError { line, message: "a space or another unusual byte has to be written as %XX" }
   }
 
   rule
+}
+
+fn is_plain(word: [u8]) -> Bool { word.all(byte => byte is '!'..='~' and byte != '"') }
+
+// The words on a line, before any comment.
+type Statement = List<List<u8>>
+
+// The text's statements are just these rules, in order.
+pub spec fn lists(text: [u8], rules: [Rule]) -> Bool { spell(statements(text), rules) }
+
+pub spec fn statements(text: [u8]) -> List<Statement> { statements_on(text.parts('\n')) }
+
+spec fn statements_on(lines: [List<u8>]) -> List<Statement> {
+  line = lines.first() else return []
+  words = line.cut('#').0.word_list()
+  (if words.is_empty() { [] } else { [words] }) + statements_on(lines[1..])
+}
+
+spec fn spell(written: [Statement], rules: [Rule]) -> Bool {
+  written.size == rules.size and every index, rule in rules { spells(written[index], rule) }
+}
+
+spec fn spells(words: [List<u8>], rule: Rule) -> Bool {
+  word = words.get(1) else []
+  (written, after_star) = word.cut('*')
+  words.first() == rule.access.name.bytes
+    and words.size <= 2
+    and (every byte in word { byte is '!'..='~' and byte != '"' })
+    and written.percent_decoded(false) == some(rule.target)
+    and match rule.scope {
+      :exact => after_star is none
+      :folder => after_star is some(rest) and rest.is_empty() and written.ends_with("/")
+    }
+}
+
+pub fn is_usable(rule: Rule) -> Bool { can_match(rule) and not is_too_long(rule) }
+
+// So a call that couldn't be decoded is never allowed, whatever a policy says.
+pub proof fn no_rule_allows_invalid(rule: Rule) {
+  require is_usable(rule)
+  claim not rule.covers(Need { access: :call, target: "invalid".bytes })
 }
 
 fn can_match(rule: Rule) -> Bool {

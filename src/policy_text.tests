@@ -48,7 +48,12 @@ test "a rule that's mistyped or could never match is refused" {
     .starts_with("expected an absolute path")
   expect mistake("read /50%") == "a % needs two hex digits after it"
   expect mistake("connect /*") == "expected an address like 10.0.0.7:443"
-  expect mistake("read /my file") != "none"
+  expect mistake(each("read /my file", "read /é", "read /a\"", "read /a\rwrite /a"))
+    == "a space or another unusual byte has to be written as %XX"
+}
+
+test "a mistake's line counts comments and blank lines, after any byte order mark" {
+  expect parse("\u{feff}read /a\r\n# two\n\nread b\n") fails SyntaxError { line: 4, .. }
 }
 
 test "a rule's path may be as long as a call's, and no longer" {
