@@ -1,8 +1,10 @@
 // A tally of the calls behind a rule or a refusal.
+import ./policy_text { statements }
 import ./trace_text
 import ./tracer { TracedCall }
 
 pub type Evidence { call_count: Size = 0, runs: Set<Int> = Set(), example: Text = "" }
+  claim not @example.has('\n')
 
 pub fn Evidence.new() -> Evidence { Evidence {} }
 
@@ -21,6 +23,29 @@ pub fn Evidence.merge(edit self, other: Evidence) {
 // Returns two lines: the heading with the tally beside it, and a call as an example. Both of those
 // are comments, so that a policy can keep its evidence.
 pub fn Evidence.describe(self, heading: Str) -> Text {
+  claim if not heading.has('\n') and not heading.has('#') {
+    statements(result) == statements(heading)
+  }
+
+  claim result.ends_with("\n")
+
   tally = "{@call_count.with_noun("call", "calls")} in {@runs.size.with_noun("run", "runs")}"
-  "{heading.pad_end(40)}  # {tally}\n  # {@example}\n"
+  first = "{heading.pad_end(40)}  # {tally}\n"
+  second = "  # {@example}\n"
+  prove not tally.has('\n')
+  proof policy_text.comment_is_ignored(
+    heading,
+    repeated_byte(' ', 40 - heading.char_count()) + "  ",
+    " " + tally.bytes,
+  )
+  proof policy_text.comment_is_ignored([], "  ", " " + @example.bytes)
+  prove first.bytes
+    == heading.bytes
+      + (repeated_byte(' ', 40 - heading.char_count()) + "  ")
+      + "#"
+      + (" " + tally.bytes)
+      + "\n"
+  prove second.bytes == "  " + "#" + (" " + @example.bytes) + "\n"
+  proof policy_text.statements_join(first, second)
+  first + second
 }

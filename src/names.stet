@@ -109,4 +109,16 @@ const plain_bytes = ascii_set_where(c => c.is_letter() or c.is_digit() or "/._-+
 
 // Writes a name as one word, with %XX for any unusual byte. So a name can't pass for a wildcard, a
 // comment or another line of a policy, and can't send control codes to a terminal.
-pub fn show(name: [u8]) -> Text { name.percent_encode(plain_bytes) }
+pub fn show(name: [u8]) -> Text {
+  claim every byte in result { byte is '!'..='~' and byte is not '#' | '*' | '"' }
+  claim result.bytes.percent_decoded(false) == some(name)
+  claim if name.ends_with("/") { result.ends_with("/") } by { last_slash_is_kept(name) }
+
+  name.percent_encode(plain_bytes)
+}
+
+proof fn last_slash_is_kept(name: [u8]) {
+  claim if name.ends_with("/") { name.percent_encoded(plain_bytes, false).ends_with("/") }
+
+  if name.size > 1 { last_slash_is_kept(name[1..]) }
+}

@@ -1,4 +1,6 @@
 // A policy as text, with a rule on each line: an access and a target, as in `read /usr/include/*`.
+part proofs/policy_text
+
 import ./calls
 import ./names
 import ./needs
@@ -8,8 +10,14 @@ import ./syntax { SyntaxError }
 const byte_order_mark = "\u{feff}"
 
 pub fn rule_text(rule: Rule) -> Text {
+  // Whatever its target holds, it's written as that one rule.
+  claim not result.has('\n') and not result.has('#')
+  claim if rule.scope is :exact or rule.target.ends_with("/") { lists(result, [rule]) }
+
   wildcard = if rule.scope is :folder { "*" } else { "" }
-  "{rule.access.name} {names.show(rule.target)}{wildcard}"
+  target = names.show(rule.target)
+  proof written_as_one_rule(rule, target, wildcard)
+  "{rule.access.name} {target}{wildcard}"
 }
 
 pub fn parse(text: Str) -> List<Rule> {

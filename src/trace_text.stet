@@ -14,6 +14,9 @@ pub fn line(traced: Traced) -> Text {
 }
 
 pub fn call_line(call: TracedCall) -> Text {
+  // Nothing that a program puts in a call can start another line.
+  claim not result.has('\n')
+
   outcome: Text = match call.outcome {
     :ok(value) => "{value}"
     :error(errno) => errno.name.upper_ascii()
@@ -22,9 +25,15 @@ pub fn call_line(call: TracedCall) -> Text {
   "[{call.pid} {show(call.program)}] {request_text(call)} = {outcome}"
 }
 
-pub fn quote(bytes: [u8]) -> Text { "\"{codec.escape_bytes(bytes)}\"" }
+pub fn quote(bytes: [u8]) -> Text {
+  claim not result.has('\n')
+
+  "\"{codec.escape_bytes(bytes)}\""
+}
 
 fn request_text(call: TracedCall) -> Text {
+  claim not result.has('\n')
+
   match call.request {
     :exit(code) => "exit({code})"
     :fork => "fork()"
@@ -52,7 +61,7 @@ fn request_text(call: TracedCall) -> Text {
     :rmdir(path) => "rmdir({show(path)})"
     :unlink(path) => "unlink({show(path)})"
     :rename(source, target) => "rename({show(source)}, {show(target)})"
-    :connect(address) => "connect({address})"
+    :connect(address) => "connect({show(address)})"
     :invalid(number, _) => if Call.all.get(number) is some(known) {
       "{known.name}(?)"
     } else {
@@ -62,11 +71,15 @@ fn request_text(call: TracedCall) -> Text {
 }
 
 fn flags_text(flags: Flags) -> Text {
+  claim not result.has('\n')
+
   Flag.all.filter(flag => flags.has(flag)).map(flag => flag.name.upper_ascii()).join("|")
 }
 
 // A handle that was duplicated or inherited also shows who opened it, and with what number.
 fn handle_text(call: TracedCall, handle: Handle) -> Text {
+  claim not result.has('\n')
+
   origin = call.origin else return "{handle}"
   if origin.object is :console or (origin.pid == call.pid and origin.handle == handle) {
     "{handle}<{object_text(origin.object)}>"
@@ -80,7 +93,7 @@ fn object_text(object: Object) -> Text {
     :console => "console"
     :pipe => "pipe"
     :file(path) => show(path)
-    :connection(address) => address
+    :connection(address) => show(address)
   }
 }
 

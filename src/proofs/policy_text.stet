@@ -1,0 +1,102 @@
+// How the statements of a text follow from those of its pieces.
+part of policy_text
+
+pub proof fn statements_join(first: [u8], second: [u8]) {
+  require first.is_empty() or first.ends_with("\n")
+  claim statements(first + second) == statements(first) + statements(second)
+
+  if not first.is_empty() {
+    lines = first[..first.size - 1]
+    prove first == lines + ['\n'] + []
+    prove first + second == lines + ['\n'] + second
+    split_at_newline(lines, [])
+    split_at_newline(lines, second)
+  }
+}
+
+proof fn split_at_newline(first: [u8], second: [u8]) {
+  claim statements(first + ['\n'] + second) == statements(first) + statements(second)
+
+  parts_join(first, '\n', second)
+  lines_join(first.parts('\n'), second.parts('\n'))
+}
+
+proof fn lines_join(first: [List<u8>], second: [List<u8>]) {
+  claim statements_on(first + second) == statements_on(first) + statements_on(second)
+
+  if not first.is_empty() { lines_join(first[1..], second) }
+}
+
+pub proof fn comment_is_ignored(start: [u8], spaces: [u8], comment: [u8]) {
+  require every byte in spaces { byte == ' ' }
+  require not comment.has('\n')
+  claim if not start.has('\n') and not start.has('#') {
+    statements(start + spaces + "#" + comment + "\n") == statements(start)
+  }
+
+  if not start.has('\n') and not start.has('#') {
+    line = start + spaces + ['#'] + comment
+    split_at_newline(line, [])
+    parts_one(line, '\n')
+    parts_one(start, '\n')
+    cut_join(start + spaces, '#', comment)
+    cut_join(start, '#', [])
+    padding_adds_no_word(start, spaces)
+  }
+}
+
+proof fn padding_adds_no_word(text: [u8], spaces: [u8]) {
+  require every byte in spaces { byte == ' ' }
+  decreases text.size
+  claim (text + spaces).word_list() == text.word_list()
+
+  start = text.word_start(0)
+  if start < text.size {
+    end = text.word_end(start + 1)
+    prove (text + spaces).word_start(0) == start
+    prove (text + spaces).word_end(start + 1) == end
+    prove (text + spaces)[end..] == text[end..] + spaces
+    padding_adds_no_word(text[end..], spaces)
+  } else {
+    prove (text + spaces).word_start(0) == text.size + spaces.size
+  }
+}
+
+proof fn written_as_one_rule(rule: Rule, target: [u8], wildcard: [u8]) {
+  require every byte in target { byte is '!'..='~' and byte is not '#' | '*' | '"' }
+  require target.percent_decoded(false) == some(rule.target)
+  require wildcard == if rule.scope is :folder { "*".bytes } else { [] }
+
+  spec line = rule.access.name.bytes + " " + target + wildcard
+  claim not line.has('\n') and not line.has('#')
+  claim if rule.scope is :exact or target.ends_with("/") { lists(line, [rule]) }
+
+  name = rule.access.name.bytes
+  prove name.size > 0 and every byte in name { byte is 'a'..='z' } by { cases rule.access }
+  prove not line.has('\n') and not line.has('#')
+  prove line == name + [' '] + (target + wildcard)
+  two_words(name, target + wildcard)
+  parts_one(line, '\n')
+  cut_join(line, '#', [])
+  cut_join(target, '*', [])
+  prove statements(line) == [line.word_list()]
+  prove (line.word_list().get(1) else []) == target + wildcard
+  prove if rule.scope is :exact or target.ends_with("/") { spells(line.word_list(), rule) }
+}
+
+proof fn two_words(first: [u8], second: [u8]) {
+  require not first.is_empty()
+  require every byte in first { byte is '!'..='~' }
+  require every byte in second { byte is '!'..='~' }
+  claim (first + [' '] + second).word_list()
+    == if second.is_empty() { [first] } else { [first, second] }
+
+  (line, rest) = (first + [' '] + second, [' '] + second)
+  prove line.word_start(0) == 0 and line.word_end(1) == first.size
+  prove line[first.size..] == rest
+  prove rest.word_start(0) == 1
+  if not second.is_empty() {
+    prove rest.word_end(2) == rest.size
+    prove rest.word_list() == [second]
+  }
+}
