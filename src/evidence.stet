@@ -31,21 +31,12 @@ pub fn Evidence.describe(self, heading: Str) -> Text {
 
   tally = "{@call_count.with_noun("call", "calls")} in {@runs.size.with_noun("run", "runs")}"
   first = "{heading.pad_end(40)}  # {tally}\n"
-  second = "  # {@example}\n"
+  second = policy_text.comment("  ", @example)
+
+  spec padding = repeated_byte(' ', 40 - heading.char_count()) + "  "
   prove not tally.has('\n')
-  proof policy_text.comment_is_ignored(
-    heading,
-    repeated_byte(' ', 40 - heading.char_count()) + "  ",
-    " " + tally.bytes,
-  )
-  proof policy_text.comment_is_ignored([], "  ", " " + @example.bytes)
-  prove first.bytes
-    == heading.bytes
-      + (repeated_byte(' ', 40 - heading.char_count()) + "  ")
-      + "#"
-      + (" " + tally.bytes)
-      + "\n"
-  prove second.bytes == "  " + "#" + (" " + @example.bytes) + "\n"
+  proof policy_text.comment_is_ignored(heading, padding, " " + tally.bytes)
+  prove first.bytes == heading.bytes + padding + "#" + (" " + tally.bytes) + "\n"
   proof policy_text.statements_join(first, second)
   first + second
 }

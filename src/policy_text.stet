@@ -20,6 +20,17 @@ pub fn rule_text(rule: Rule) -> Text {
   "{rule.access.name} {target}{wildcard}"
 }
 
+// Returns a whole line that has no rule.
+pub fn comment(indent: Str, remark: Str) -> Text {
+  proved require not remark.has('\n') and every byte in indent.bytes { byte == ' ' }
+  claim statements(result).is_empty() and result.ends_with("\n")
+  claim if indent.is_empty() { result.starts_with("#") }
+
+  proof comment_is_ignored([], indent, " " + remark.bytes)
+  prove "{indent}# {remark}\n".bytes == indent.bytes + "#" + (" " + remark.bytes) + "\n"
+  "{indent}# {remark}\n"
+}
+
 pub fn parse(text: Str) -> List<Rule> {
   spec body = text.trim_prefix(byte_order_mark).bytes
 

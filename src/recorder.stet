@@ -7,7 +7,7 @@ import ./kernel { Command }
 import ./names
 import ./needs
 import ./policy { Need, Rule, is_allowed }
-import ./policy_text
+import ./policy_text { lists }
 import ./tracer { TracedCall }
 
 const files_to_name = 6
@@ -177,22 +177,62 @@ spec fn has_a_use_for_each(rules: [Rule], history: [Use]) -> Bool {
 }
 
 pub fn Recorder.policy(self, threshold: Threshold) -> Text {
+  // The text lists the drafted rules and no others, whatever is in a name or in the evidence.
+  claim lists(result, @rules(threshold).map(((rule, _)) => rule))
+  claim result.starts_with("#") and result.ends_with("\n")
+
+  // So the rules that `check` reads from it are justified too.
+  claim if policy_text.parse(result) returns parsed { @justifies(parsed, threshold) } by {
+    if policy_text.parse(result) returns parsed {
+      policy_text.has_one_reading(result, parsed, @rules(threshold).map(((rule, _)) => rule))
+    }
+  }
+
   rules = @rules(threshold)
-  var text =
-    "# {rules.size.with_noun("rule", "rules")}, with a folder for {threshold} or more files. "
-  text.add("{@failed_calls.with_noun("failed call", "failed calls")} earned nothing.\n")
+  spec listed = rules.map(((rule, _)) => rule)
+  prove every rule in listed { rule.scope is :exact or rule.target.ends_with("/") }
+
+  var text = policy_text.comment(
+    "",
+    "{rules.size.with_noun("rule", "rules")}, with a folder for {threshold} or more files. {@failed_calls.with_noun("failed call", "failed calls")} earned nothing.",
+  )
   for index, (rule, used) in rules {
-    if index == 0 or rules[index - 1].0.access != rule.access { text.add("\n") }
-    var total = Evidence()
-    for need in used { total.merge(@observed[need]) }
-    text.add(total.describe(policy_text.rule_text(rule)))
-    if rule.scope is :folder { text.add("  # {describe_files(rule, used)}\n") }
+    invariant lists(text, listed[..index]) and text.starts_with("#") and text.ends_with("\n")
+
+    is_first_of_kind = index == 0 or rules[index - 1].0.access != rule.access
+    entry = @entry(rule, used, is_first_of_kind)
+    proof policy_text.lists_join(text, listed[..index], entry, [rule])
+    prove listed[..index + 1] == listed[..index] + [rule]
+    text.add(entry)
   }
 
   text
 }
 
+// A rule's lines in a policy.
+fn Recorder.entry(self, rule: Rule, used: [Need], is_first_of_kind: Bool) -> Text {
+  proved require rule.scope is :exact or rule.target.ends_with("/")
+  claim lists(result, [rule]) and result.ends_with("\n")
+
+  var total = Evidence()
+  for need in used { total.merge(@observed[need]) }
+  gap = if is_first_of_kind { "\n" } else { "" }
+  lines = total.describe(policy_text.rule_text(rule))
+  files: Text = if rule.scope is :folder {
+    policy_text.comment("  ", describe_files(rule, used))
+  } else {
+    ""
+  }
+
+  proof policy_text.statements_join(gap, lines)
+  proof policy_text.statements_join(gap + lines, files)
+  prove policy_text.statements(gap).is_empty()
+  "{gap}{lines}{files}"
+}
+
 fn describe_files(folder: Rule, used: [Need]) -> Text {
+  claim not result.has('\n')
+
   named = used.first_items(files_to_name).map(need => names.show(need.target[folder.target.size..]))
   rest: Text = if used.size > named.size { " and {used.size - named.size} more" } else { "" }
   "{used.size.with_noun("name", "names")} used: {named.join(", ")}{rest}"

@@ -1,6 +1,18 @@
 // How the statements of a text follow from those of its pieces.
 part of policy_text
 
+pub proof fn has_one_reading(text: [u8], rules: [Rule], others: [Rule]) {
+  require lists(text, rules), lists(text, others)
+  claim rules == others
+}
+
+pub proof fn lists_join(first: [u8], first_rules: [Rule], second: [u8], second_rules: [Rule]) {
+  require first.ends_with("\n"), lists(first, first_rules), lists(second, second_rules)
+  claim lists(first + second, first_rules + second_rules)
+
+  statements_join(first, second)
+}
+
 pub proof fn statements_join(first: [u8], second: [u8]) {
   require first.is_empty() or first.ends_with("\n")
   claim statements(first + second) == statements(first) + statements(second)
