@@ -77,12 +77,28 @@ fn print_trace(runs: Runs) {
 }
 
 fn learn(runs: Runs, threshold: Threshold) {
+  // It prints the recorder's policy, and apart from that only comments.
+  claim before Console.print(line) {
+    policy_text.statements(line).is_empty()
+      or any Recorder.policy(_, used) returned text { used == threshold and text == line + "\n" }
+  }
+
+  // If a run doesn't finish, there's no policy.
+  claim before Recorder.policy(_, _) { trace_runs returned _ }
+
   var recorder = Recorder(runs.commands.map(line => Command.parse(line)))
   trace_runs(runs, (run, traced) => if traced is :call(call) { recorder.record(run, call) })
-  Console.print(recorder.policy(threshold).trim_end())
+  Console.print(recorder.policy(threshold).trim_suffix("\n"))
 }
 
 fn check(rules: [Rule], runs: Runs) -> u8 {
+  // The exit code is the verdict of an audit against these rules.
+  claim if succeeds {
+    any Audit.passed(audit) returned passed {
+      audit.rules() == rules and result == if passed { 0 } else { 1 }
+    }
+  }
+
   var audit = Audit(rules)
   trace_runs(runs, (run, traced) => if traced is :call(call) { audit.check(run, call) })
   Console.print(audit.report().trim_end())
@@ -105,8 +121,17 @@ fn trace_runs(runs: Runs, visit: fn(Int, Traced)) {
       fail Failure.unfinished_run("{title} {explain(why)}")
     }
 
-    Console.print("# {title} exited with {exit_code}")
+    Console.print(ending(title, exit_code))
   }
+}
+
+fn ending(title: Str, exit_code: u8) -> Text {
+  proved require not title.has('\n')
+  claim policy_text.statements(result).is_empty()
+
+  line = "# {title} exited with {exit_code}"
+  proof parts_one(line, '\n')
+  line
 }
 
 fn explain(why: Unfinished) -> Text {
