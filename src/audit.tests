@@ -1,3 +1,4 @@
+import ./calls
 import ./programs { machine_with, main_command }
 import ./recorder { Recorder }
 
@@ -32,6 +33,13 @@ test "a child's write through a duplicate is refused" {
   expect refused("read /a\nwrite console\ncall dup2\ncall fork", source) == ["write /a"]
 }
 
+test "a write through a handle whose file has moved takes permission for both paths" {
+  source = `sys open, "a", READ|WRITE; sys rename, "a", "/d/a"; sys write, 3, 0, 1`
+  moving = "read /a\ndelete /a\ncreate /d/a\n"
+  expect refused(moving + "write /a", source) == ["write /d/a"]
+  expect refused(moving + "write /d/a", source) == ["write /a"]
+}
+
 table Name | text: Str {
   a        | "/a"
   d        | "/d"
@@ -59,8 +67,9 @@ type PathCall = stat | chdir | mkdir | rmdir | unlink
 type HandleCall = read | write
 type Steps = List<Step> where it.size <= 40
 
-fn source_for(steps: [Step]) -> Text {
-  var source = ""
+// `between` is more source, for before and after each step.
+fn source_for(steps: [Step], between: Str = "") -> Text {
+  var source: Text = between
   for index, step in steps {
     source += match step {
       :open(name, flags) => "sys open, \"{name.text}\", {flags};"
@@ -70,8 +79,10 @@ fn source_for(steps: [Step]) -> Text {
       :list(name) => "sys list, \"{name.text}\", 0, buffer, 64;"
       :dup2(from, to) => "sys dup2, {from}, {to};"
       :connect => `sys connect, "\x01\x02\x03\x04\x00\x05";`
-      :fork => "sys fork; jeq r0, 0, child{index}; sys wait, r0; sys exit, 0; child{index}:"
+      :fork => "sys fork; jeq r0, 0, child{index}; sys wait, r0; sys exit, 0; child{index}:;"
     }
+
+    source += between
   }
 
   source
@@ -89,4 +100,56 @@ test "a policy that's printed and read back allows its training run" (steps: Ste
   for dropped in rules {
     expect not audited(rules.filter(rule => rule != dropped).join("\n"), source).passed()
   }
+}
+
+// Stats each of the places that the steps are likely to change.
+const look_around = ["/a", "/d", "/d/a", "/d/b", "/d/*", `/d/x y\n\xff`, "/new", "/d/new"]
+  .map(path => "sys stat, \"{path}\";")
+  .join("")
+
+fn check_changes(steps: [Step]) {
+  var last_seen = Map<List<u8>, calls.Outcome>(), needed_since = Set<Need>()
+  var earlier_paths = Map<List<u8>, List<List<u8>>>()
+  each_call(source_for(steps, look_around), call => {
+    if call.outcome is :ok(_) {
+      needed = needs.of(call.request, call.origin)
+      needed_since.extend(needed)
+
+      // A handle keeps the path that it was opened by, so its write counts for where the file is
+      // now.
+      if call.request is :rename(from, to) {
+        moved = (earlier_paths.swap_remove(from) else []) + [from]
+        earlier_paths[to] = moved
+      } else if call.request is :write(_, _) {
+        for now, earlier in earlier_paths {
+          if earlier.has(needed[0].target) {
+            needed_since.add(Need { access: :write, target: now })
+          }
+        }
+      }
+    }
+
+    :stat(target) = call.request else return
+    if last_seen.put(target, call.outcome) is some(before) and before != call.outcome {
+      kinds: List<policy.Access> = match (before, call.outcome) {
+        (:ok(_), :ok(_)) => [:write]
+        (:ok(_), :error(_)) => [:delete]
+        (:error(_), :ok(_)) => [:create]
+        (:error(_), :error(_)) => [:mkdir, :rmdir]
+      }
+
+      expect kinds.any(access => needed_since.has(Need { access, target }))
+    }
+
+    needed_since.retain(need => need.target != target)
+  })
+}
+
+test "nothing on the disk changes unless a call needed that kind of change" (steps: Steps) {
+  check_changes(steps)
+}
+
+test "that holds for a file that's made again, or moved while it's open" {
+  check_changes([:rename(:a, :star), :open(:a, 7)])
+  check_changes([:rename(:star, :a), :open(:a, 2), :rename(:a, :star), :on_handle(:write, 3)])
 }
