@@ -94,6 +94,31 @@ test "check shows what a new run would have had refused" with scenarios {
   })
 }
 
+test "check follows a child into another program, in the folder that it inherited" with scenarios {
+  shell = """
+    program /sh
+      sys chdir, "src"
+      sys fork
+      jne r0, 0, parent
+      sys exec, "../cat", r1
+    parent:
+      sys exit, 0
+    end
+    """
+  stdout = """
+    # run 1, "/sh b", exited with 0
+    # 2 of 9 calls would have been refused.
+
+    refused: read /src/b                      # 2 calls in 1 run
+      # run 1: [2 /cat] open(/src/b, READ) = 3
+
+    """
+  with_tool(() => {
+    write_file("policy", learn_on(shell, "'/sh a'").stdout)
+    expect sysrec("check -p policy -m tools '/sh b'") == CommandResult { exit_code: 1, stdout }
+  })
+}
+
 // A machine whose build tool opens three logs in `folder`, and then runs `last_line`.
 fn build_tool(folder: Str, flags: Str, last_line: Str = "") -> Text {
   """

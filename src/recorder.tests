@@ -66,6 +66,17 @@ test "failed calls earn no rule, and don't count toward a folder" {
     == ["stat /a"]
 }
 
+test "a policy's heading counts the calls that failed" {
+  expect learned(`sys stat, "a"; sys stat, "b"; trap 99`)
+    .starts_with("# 1 rule, with a folder for 3 or more files. 2 failed calls earned nothing.\n")
+}
+
+test "a file's old path is a new file's own, once it has been moved or deleted" {
+  leave = each(`sys rename, "b", "c"`, `sys unlink, "b"`)
+  source = "sys rename, \"a\", \"b\"; {leave}; sys open, \"b\", WRITE|CREATE; sys stat, \"b\""
+  expect recorded([source]).renames.files_behind(samples.need(:stat, "/b")) == ["/b".bytes]
+}
+
 test "a file that's open for writing but only read earns no writing" {
   source = `sys open, "a", READ|WRITE; sys read, 3, buffer, 1`
   expect learned_rules(source) == ["read /a"]
