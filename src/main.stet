@@ -121,17 +121,8 @@ fn trace_runs(runs: Runs, visit: fn(Int, Traced)) {
       fail Failure.unfinished_run("{title} {explain(why)}")
     }
 
-    Console.print(ending(title, exit_code))
+    Console.print("# {title} exited with {exit_code}")
   }
-}
-
-fn ending(title: Str, exit_code: u8) -> Text {
-  proved require not title.has('\n')
-  claim policy_text.statements(result).is_empty()
-
-  line = "# {title} exited with {exit_code}"
-  proof parts_one(line, '\n')
-  line
 }
 
 fn explain(why: Unfinished) -> Text {

@@ -16,7 +16,6 @@ pub fn resolve(working_folder: [u8], path: [u8]) -> List<u8> {
   claim if is_resolved(path) { result == path } by {
     if is_resolved(path) {
       follow_names([], names_in(path))
-      prove follow([], path.parts('/')) == follow([], names_in(path))
       has_one_spelling(result, path)
     }
   }
@@ -85,11 +84,6 @@ proof fn last_part_dropped(path: [u8]) {
     path.parts('/') == path[..slash].parts('/') + [path[slash + 1..]]
   } else {
     path.parts('/') == [path]
-  }
-
-  if path.find_last('/') is some(slash) {
-    prove path == path[..slash] + ['/'] + path[slash + 1..]
-    parts_join(path[..slash], '/', path[slash + 1..])
   }
 }
 

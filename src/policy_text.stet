@@ -26,8 +26,6 @@ pub fn comment(indent: Str, remark: Str) -> Text {
   claim statements(result).is_empty() and result.ends_with("\n")
   claim if indent.is_empty() { result.starts_with("#") }
 
-  proof comment_is_ignored([], indent, " " + remark.bytes)
-  prove "{indent}# {remark}\n".bytes == indent.bytes + "#" + (" " + remark.bytes) + "\n"
   "{indent}# {remark}\n"
 }
 

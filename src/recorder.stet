@@ -79,10 +79,7 @@ pub fn Recorder.record(edit self, run: Int, call: TracedCall) {
   }
 
   needed = needs.of(call.request, call.origin)
-  spec first_names = @renames.first_names
-  for done, need in needed {
-    invariant identical(@renames.first_names, first_names)
-    invariant @history == old @history + uses_by(call, needed[..done])
+  for need in needed {
     invariant sums_up(@history, @observed, @renames)
 
     if call.renamed_from is not none or not @renames.files_used.is_empty() {
@@ -190,19 +187,18 @@ pub fn Recorder.policy(self, threshold: Threshold) -> Text {
 
   rules = @rules(threshold)
   spec listed = rules.map(((rule, _)) => rule)
-  prove every rule in listed { rule.scope is :exact or rule.target.ends_with("/") }
 
-  var text = policy_text.comment(
-    "",
-    "{rules.size.with_noun("rule", "rules")}, with a folder for {threshold} or more files. {@failed_calls.with_noun("failed call", "failed calls")} earned nothing.",
-  )
+  var heading =
+    "{rules.size.with_noun("rule", "rules")}, with a folder for {threshold} or more files. "
+  heading.add("{@failed_calls.with_noun("failed call", "failed calls")} earned nothing.")
+  var text = policy_text.comment("", heading)
   for index, (rule, used) in rules {
+    // The text so far has the earlier rules, in whole lines, so the next can't join a comment.
     invariant lists(text, listed[..index]) and text.starts_with("#") and text.ends_with("\n")
 
     is_first_of_kind = index == 0 or rules[index - 1].0.access != rule.access
     entry = @entry(rule, used, is_first_of_kind)
     proof policy_text.lists_join(text, listed[..index], entry, [rule])
-    prove listed[..index + 1] == listed[..index] + [rule]
     text.add(entry)
   }
 
@@ -225,8 +221,6 @@ fn Recorder.entry(self, rule: Rule, used: [Need], is_first_of_kind: Bool) -> Tex
   }
 
   proof policy_text.statements_join(gap, lines)
-  proof policy_text.statements_join(gap + lines, files)
-  prove policy_text.statements(gap).is_empty()
   "{gap}{lines}{files}"
 }
 

@@ -46,14 +46,8 @@ pub fn compile(rules: [Rule]) -> Tree {
   claim result.rules == rules
 
   sorted = rules.sorted_by(rule => (Int(rule.access), rule.target[..]))
-  prove is_in_order(sorted)
   var builder = Builder {}
-  for done, access in Access.all {
-    invariant builder.nodes.is_empty() and builder.prefixes.size == done
-    invariant every root, prefix in builder.prefixes {
-      Int(prefix.access) == root and prefix.bytes.is_empty()
-    }
-
+  for access in Access.all {
     invariant builder.is_waiting_for(builder.queue.items(), sorted)
 
     start = sorted.partition_point(rule => Int(rule.access) < Int(access))
@@ -67,6 +61,8 @@ pub fn compile(rules: [Rule]) -> Tree {
   // Building breadth first is what keeps each node's children together.
   while builder.queue.pop_front() is some(pending) {
     invariant has_roots(builder.prefixes) and builder.is_right_so_far(sorted)
+
+    // The queue has the nodes that come next, each with just the rules that can reach it.
     invariant builder.is_waiting_for(builder.queue.items(), sorted)
 
     builder.add_node(sorted, pending)

@@ -19,8 +19,6 @@ pub proof fn statements_join(first: [u8], second: [u8]) {
 
   if not first.is_empty() {
     lines = first[..first.size - 1]
-    prove first == lines + ['\n'] + []
-    prove first + second == lines + ['\n'] + second
     split_at_newline(lines, [])
     split_at_newline(lines, second)
   }
@@ -29,7 +27,6 @@ pub proof fn statements_join(first: [u8], second: [u8]) {
 proof fn split_at_newline(first: [u8], second: [u8]) {
   claim statements(first + ['\n'] + second) == statements(first) + statements(second)
 
-  parts_join(first, '\n', second)
   lines_join(first.parts('\n'), second.parts('\n'))
 }
 
@@ -65,12 +62,7 @@ proof fn padding_adds_no_word(text: [u8], spaces: [u8]) {
   start = text.word_start(0)
   if start < text.size {
     end = text.word_end(start + 1)
-    prove (text + spaces).word_start(0) == start
-    prove (text + spaces).word_end(start + 1) == end
-    prove (text + spaces)[end..] == text[end..] + spaces
     padding_adds_no_word(text[end..], spaces)
-  } else {
-    prove (text + spaces).word_start(0) == text.size + spaces.size
   }
 }
 
@@ -84,9 +76,7 @@ proof fn written_as_one_rule(rule: Rule, target: [u8], wildcard: [u8]) {
   claim if rule.scope is :exact or target.ends_with("/") { lists(line, [rule]) }
 
   name = rule.access.name.bytes
-  prove name.size > 0 and every byte in name { byte is 'a'..='z' } by { cases rule.access }
   prove not line.has('\n') and not line.has('#')
-  prove line == name + [' '] + (target + wildcard)
   two_words(name, target + wildcard)
   parts_one(line, '\n')
   cut_join(line, '#', [])
@@ -102,13 +92,4 @@ proof fn two_words(first: [u8], second: [u8]) {
   require every byte in second { byte is '!'..='~' }
   claim (first + [' '] + second).word_list()
     == if second.is_empty() { [first] } else { [first, second] }
-
-  (line, rest) = (first + [' '] + second, [' '] + second)
-  prove line.word_start(0) == 0 and line.word_end(1) == first.size
-  prove line[first.size..] == rest
-  prove rest.word_start(0) == 1
-  if not second.is_empty() {
-    prove rest.word_end(2) == rest.size
-    prove rest.word_list() == [second]
-  }
 }

@@ -26,23 +26,8 @@ proof fn draft_is_justified(recorder: Recorder, threshold: Threshold, rules: [Ru
   }
 
   prove every rule in rules {
-    every change: Need {
-      if change.access is :write | :create | :delete
-          and is_input(change.target, history, recorder.started)
-          and rule.covers(change) {
-        observed.has(change)
-      }
-    }
-  } by {
-    prove drafted.has(rule)
-    prove change == Need { access: rule.access, target: change.target }
-  }
-
-  prove protects_inputs(rules, history, recorder.started)
-  prove every rule in rules {
     if rule.scope is :folder { has_enough_files(rule, history, threshold) }
   } by {
-    prove drafted.has(rule)
     covered = observed.keys().filter(need => rule.covers(need))
     prove draft.count_files(covered, recorder.renames) >= threshold
     prove every need in covered {

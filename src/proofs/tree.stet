@@ -106,21 +106,6 @@ proof fn stays_built(before: Builder, after: Builder, sorted: [Rule]) {
   require before.branch_bytes.is_prefix_of(after.branch_bytes)
     and after.branch_bytes.size == after.prefixes.size
   claim after.is_right_so_far(sorted)
-
-  prove every index, node in after.nodes {
-    is_built(node, after.prefixes[index], sorted, after.labels, after.branch_bytes, after.prefixes)
-  } by {
-    prove is_built(
-      node,
-      before.prefixes[index],
-      sorted,
-      before.labels,
-      before.branch_bytes,
-      before.prefixes,
-    )
-    prefix_read(before.labels, after.labels, node.label_start, node.label_end)
-    prefix_read(before.branch_bytes, after.branch_bytes, node.children_start, node.children_end)
-  }
 }
 
 // What a group's first and last rules share, they all do, and no other rule does.
@@ -133,13 +118,6 @@ proof fn share_label(sorted: [Rule], pending: Pending, prefix: Prefix, shared: [
 
   spec here = prefix.followed_by(shared[pending.depth..])
   claim every index, rule in sorted { here.begins(rule) == (pending.start <= index < pending.end) }
-
-  prove every index in pending.start..pending.end { here.begins(sorted[index]) } by {
-    (low, high) = (sorted[pending.start], sorted[pending.end - 1])
-    prove prefix.begins(low) and prefix.begins(high) and prefix.begins(sorted[index])
-    prove here.bytes == shared
-    between(shared, low.target, sorted[index].target, high.target)
-  }
 }
 
 // After the bytes that they share, the rules that end come first, and the rest are in byte order.
@@ -166,15 +144,4 @@ proof fn next_bytes_rise(sorted: [Rule], start: Int, end: Int, here: Prefix) {
 
 spec fn is_no_later_at(a: [u8], b: [u8], depth: Int) -> Bool {
   if 0 <= depth < a.size { depth < b.size and a[depth] <= b[depth] } else { true }
-}
-
-proof fn between(shared: [u8], low: [u8], middle: [u8], high: [u8]) {
-  require shared.is_prefix_of(low), shared.is_prefix_of(high)
-  require not middle.less(low), not high.less(middle)
-  claim shared.is_prefix_of(middle)
-
-  if not shared.is_empty() {
-    prove middle.size > 0 and middle[0] == shared[0]
-    between(shared[1..], low[1..], middle[1..], high[1..])
-  }
 }
