@@ -31,6 +31,17 @@ pub data Rule { access: Access, target: List<u8>, scope: Scope }
 pub fn Need.exact_rule(self) -> Rule { Rule { access: @access, target: @target, scope: :exact } }
 
 pub fn Rule.covers(self, need: Need) -> Bool {
+  // The other claims all rest on this. A rule covers one kind of access, and either its own target
+  // or one more name after its folder.
+  claim result
+    == (@access == need.access and match @scope {
+      :exact => need.target == @target
+      :folder => @target.last() == '/'
+        and need.target.strip_prefix(@target) is some(name)
+        and not name.is_empty()
+        and not name.has('/')
+    })
+
   @access == need.access and match @scope {
     :exact => need.target == @target
     :folder => names.folder_of(need.target) == @target[..]
