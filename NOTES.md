@@ -26,4 +26,4 @@
 - A call that can't be decoded, or a read or write on a handle that isn't open, is listed there as `call invalid`, which no rule can allow.
 - A handle keeps the path that it was opened by, even if its file is then renamed or deleted.
 - An open with CREATE needs `create` even if the file is already there.
-- A rule that no call could match, such as one for `/a/../b`, is an error in a policy.
+- A rule that no call could match, such as one for `/a/../b` or for a path of over 4,095 bytes, is an error in a policy.

@@ -49,19 +49,36 @@ A rename needs `read` and `delete` on its source, and `write` and `create` on it
 
 ## What's proved and what's tested
 
-Proved, from decoded calls to the list of rules:
-- The recorder keeps all that a successful call needs, and nothing that a failed one does. The rules that are drafted from those needs allow them all, and each rule has one behind it.
-- A call needs permission to change a path just when it asks to change that path, so reading never earns writing.
-- A file that was read or run can be written, created or deleted only if that was seen too, even under a rule for its folder. That includes the program that a run starts with.
-- A folder gets a rule only when enough different paths in it, and enough different files, were used in that way. Following each file through its renames is only tested, against a plain model.
+The proofs run from a traced call to the printed policy, and from a policy's text to `check`'s exit code. They take the tracer's word for which file a call used, and they're about runs that don't crash the command itself.
 
-Also proved: no program can crash the processor or the decoding of a call, and a lookup in the decision tree allocates nothing. The compiler checks that a simulated run reaches nothing outside itself, and the command's limits let it read only the files that you name.
+### Proved
+- **Paths.** Every path in a decoded call is resolved to the place that it names, and no place has two spellings.
+- **Needs.** A call needs just what the table above says, on just the path that it names or that its handle was traced to. So reading never earns writing.
+- **Learning.** For the calls that were recorded, and the rules that are read back from the printed policy:
+  - Every call that succeeded is allowed. Each rule has one behind it, of the same kind, and a failed call earns nothing.
+  - A path that was read, run or passed to `stat` can be written, created or deleted only if that was seen too, even under a rule for its folder. That includes the program that a run starts with.
+  - A folder gets a rule only for `stat`, `read`, `write`, `create` or `delete`, and only when enough different files in it were used in that way. A file that was traced through renames counts once.
+- **Printing.** The policy's text has the drafted rules and no others, whatever is in a name or in the evidence. All else that `learn` prints is comments, and it prints no policy if a run doesn't finish.
+- **Reading.** If a policy is accepted, its rules are just those that its lines spell. None of them allows a call that couldn't be decoded.
+- **Checking.** The decision tree allows just what the rules do. A lookup in it always ends, can't crash and allocates nothing. `check` counts a call as refused just when it succeeded and no rule allows something that it needs, and a finished check exits with 0 just when there's no such call.
+- No program can crash the processor or the decoding of a call.
 
-Only tested:
-- Decoding the right paths and flags, and giving each path one spelling.
-- Following handles, against the bytes that generated programs really read through `dup`, `fork` and `exec`.
-- The decision tree, against a plain search of the rules.
-- Passing the needs and the starting programs to the drafter, printing the policy, reading it back and checking a run. Generated programs have to pass their own policy, and fail it if any one rule is dropped. For generated sets of runs, the printed policy has to allow just the uses of files that a plain model does.
-- The assembler, the processor's results and the kernel.
+The compiler checks that a simulated run reaches nothing outside itself, and the command's limits let it read only the files that you name.
+
+### Only tested
+- Taking the right bytes and flags from a program's memory, and keeping track of its working folder.
+- Following handles through `dup`, `fork` and `exec`, against the bytes that generated programs really read and the files that really grow.
+- Following each file through its renames, against a plain model.
+- That the kernel changes a file only for a call that needs that kind of change.
+- That the command passes every call to the recorder or the check, along with the starting programs and the policy file's rules.
+- That a folder does widen when it should. For generated sets of runs, the printed policy has to allow just the uses of files that a plain model does.
+- Which rules are errors because no call could match them, and that `learn` never prints one. Generated programs have to pass their own policy, and fail it if any one rule is dropped.
+- The evidence's counts and examples, the text of `check`'s report, and what `trace` and `tree` print.
+- The assembler, the processor's results and the rest of the kernel.
+
+### Checked as it runs
+Indexes and sums that aren't proved safe are checked, as when the tree is built or the tracer looks up a process. If one of those checks fails, the command stops with the exit code 101.
+
+## Speed
 
 On one core it simulates about 300 million instructions, or learns or checks about 15 million calls, a second. Checking a run against 900,000 rules took 0.6 seconds, which includes reading and compiling them.
