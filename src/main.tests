@@ -347,3 +347,43 @@ test "a run that doesn't finish exits with 3" with scenarios {
     }
   })
 }
+
+// It reads the secret, and leaves behind a child that never ends.
+const lingering_thief = """
+  program /thief
+    sys open, "/secret", READ
+    sys fork
+  spin: jeq r0, 0, spin
+    sys exit, 0
+  end
+  """
+
+test "a run can't hide its refusals by never finishing" with scenarios {
+  stdout = """
+    # 1 of 3 calls would have been refused.
+
+    refused: read /secret                     # 1 call in 1 run
+      # run 1: [1 /thief] open(/secret, READ) = 3
+
+    """
+  stderr = "sysrec: run 1, \"/thief\", didn't finish within --max-steps\n"
+  with_tool(() => {
+    write_file("thief", lingering_thief)
+    write_file("policy", "call fork\ncall exit")
+    expect sysrec("check -p policy -m thief /thief")
+      == CommandResult { exit_code: 3, stdout, stderr }
+
+    // With nothing refused so far, a report would read like a pass.
+    write_file("policy", "call fork\ncall exit\nread /secret")
+    expect sysrec("check -p policy -m thief /thief") == CommandResult { exit_code: 3, stderr }
+  })
+}
+
+test "a run that can't start doesn't hide an earlier one's refusals" with scenarios {
+  with_tool(() => {
+    write_file("policy", sysrec("learn {training}").stdout)
+    checked = sysrec("check -p policy '/cat secret' /mistyped")
+    expect checked.stdout.contains("\nrefused: read /secret ")
+    expect checked.exit_code == 3
+  })
+}
