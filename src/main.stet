@@ -99,6 +99,12 @@ fn check(rules: [Rule], runs: Runs) -> u8 {
     }
   }
 
+  // However the runs end, the report is printed unless nothing was refused.
+  claim after Audit.check(_, _, _) returned _ {
+    Audit.passed returned true
+      or any Audit.report(_) returned text { Console.print(text.trim_end()) called }
+  }
+
   var audit = Audit(rules)
   trace_runs(runs, (run, traced) => if traced is :call(call) { audit.check(run, call) })
   Console.print(audit.report().trim_end())
