@@ -22,6 +22,7 @@
 - One policy covers every process of a run.
 - A training run counts whatever its exit code, which a comment at the top of the policy gives. If a run doesn't finish, no rules are printed.
 - A refusal doesn't stop the new run. It goes on as if there were no policy, so that one check shows all that it would have had refused.
+- If a run can't start or finish, `check` tries no later runs and exits with 3. If it has found a refusal by then, it still prints its report on the calls so far.
 - `check` lists a call that the policy doesn't allow but that failed anyway under `failed:`, and it doesn't affect the exit code. So a training run always passes its own policy.
 - A call that can't be decoded, or a read or write on a handle that isn't open, is listed there as `call invalid`, which no rule can allow.
 - A handle keeps the path that it was opened by, even if its file is then renamed or deleted.

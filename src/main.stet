@@ -106,7 +106,14 @@ fn check(rules: [Rule], runs: Runs) -> u8 {
   }
 
   var audit = Audit(rules)
-  trace_runs(runs, (run, traced) => if traced is :call(call) { audit.check(run, call) })
+  trace_runs(runs, (run, traced) => if traced is :call(call) {
+    audit.check(run, call)
+  }) catch failure {
+    // Without a refusal, a report on part of the calls would read like a pass.
+    if not audit.passed() { Console.print(audit.report().trim_end()) }
+    fail failure
+  }
+
   Console.print(audit.report().trim_end())
   if audit.passed() { 0 } else { 1 }
 }
