@@ -22,3 +22,10 @@ test mistake {
   "\nprogram /x\nret"             => "2: the program has no 'end'"
   "\nprogram /x\nret\npop 1\nend" => "4: expected a register"
 }
+
+test "a path may be as long as a call's, and no longer" {
+  (kind, rest) = each(("folder", ""), ("file", " \"\""), ("program", "\nend"))
+  longest = each("/" + "a".repeat(4094), "/a".repeat(2047) + "a")
+  expect mistake("{kind} {longest}{rest}") == "none"
+  expect mistake("{kind} {longest}a{rest}") == "1: a path has at most 4,095 bytes"
+}
