@@ -43,7 +43,7 @@ type Process {
   waiting_on: Request? = none,
 }
   claim names.is_resolved(@working_folder)
-  claim if @waiting_on is some(request) { request.is_resolved() }
+  claim if @waiting_on is some(request) { request.has_valid_paths() }
 
 type Kernel {
   streams: Streams,
@@ -152,7 +152,7 @@ fn Kernel.attempt<E>(
   observe: fn(Pid, Event, [u8]) fails E,
 ) -> Bool fails E {
   // Every path that's acted on or reported is resolved, however the program spelled it.
-  proved require request.is_resolved()
+  proved require request.has_valid_paths()
 
   outcome = @outcome(edit process, request) else {
     process.waiting_on = request
@@ -169,7 +169,7 @@ fn Kernel.attempt<E>(
 }
 
 fn Kernel.outcome(edit self, edit process: Process, request: Request) -> Outcome? {
-  proved require request.is_resolved()
+  proved require request.has_valid_paths()
 
   value = @serve(edit process, request) catch errno { return :error(errno) }
   :ok(try value)
@@ -177,7 +177,7 @@ fn Kernel.outcome(edit self, edit process: Process, request: Request) -> Outcome
 
 // Returns the call's result, or none if it has to wait. A call that waits or fails changes nothing.
 fn Kernel.serve(edit self, edit process: Process, request: Request) -> Size? {
-  proved require request.is_resolved()
+  proved require request.has_valid_paths()
 
   match request {
     :exit(_) => {}

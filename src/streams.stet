@@ -33,6 +33,8 @@ fn Streams.add(edit self, take stream: Stream) -> StreamId { @open.add(OpenStrea
 pub fn Streams.open_console(edit self) -> StreamId { @add(:console) }
 
 pub fn Streams.open_file(edit self, path: [u8], flags: Flags) -> StreamId {
+  proved require path.size <= calls.max_string_size
+
   file = @machine.disk.open(path, flags)
   @add(:file(file, flags))
 }
