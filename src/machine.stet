@@ -64,7 +64,12 @@ fn read_path(edit input: Scanner) -> List<u8> {
   }
 
   if not path.starts_with("/") or path.has(0) { fail input.error("expected an absolute path") }
-  names.resolve("/", path)
+  resolved = names.resolve("/", path)
+  if resolved.size > calls.max_string_size {
+    fail input.error("a path has at most {calls.max_string_size.with_commas()} bytes")
+  }
+
+  resolved
 }
 
 pub fn Machine.program(self, path: [u8]) -> Image {
