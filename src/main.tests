@@ -387,3 +387,32 @@ test "a run that can't start doesn't hide an earlier one's refusals" with scenar
     expect checked.exit_code == 3
   })
 }
+
+test "a run's program and argument are the bytes that were typed" with scenarios {
+  tools = """
+    file "/caf\\xe9" ""
+    program "/\\xff"
+      sys stat, r1
+      sys exit, 0
+    end
+    """
+  stdout = """
+    [1 /%FF] stat(/caf%E9) = 0
+    [1 /%FF] exit(0) = 0
+    # run 1, "/\\xff caf\\xe9", exited with 0
+
+    """
+  typed = system.decode_file_name(concat(["/", [0xff], " caf", [0xe9]]))
+  with_tool(() => {
+    write_file("tools", tools)
+    expect sysrec("trace -m tools '{typed}'") == CommandResult { stdout }
+  })
+}
+
+test "a tool whose name isn't UTF-8 may not overwrite its program either" with scenarios {
+  tool = build_tool("/opt/tool", "WRITE|CREATE").replace("/opt/tool/build", `"/opt/tool/\xff"`)
+  with_tool(() => {
+    learned = learn_on(tool, "'/opt/tool/{system.decode_file_name([0xff])}'")
+    expect learned.stdout.contains("\nwrite /opt/tool/a.log ") and not learned.stdout.contains("*")
+  })
+}
