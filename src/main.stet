@@ -86,7 +86,7 @@ fn learn(runs: Runs, threshold: Threshold) {
   // If a run doesn't finish, there's no policy.
   claim before Recorder.policy(_, _) { trace_runs returned _ }
 
-  var recorder = Recorder(runs.commands.map(line => Command.parse(line)))
+  var recorder = Recorder(runs.lines().map(line => Command.parse(line)))
   trace_runs(runs, (run, traced) => if traced is :call(call) { recorder.record(run, call) })
   Console.print(recorder.policy(threshold).trim_suffix("\n"))
 }
@@ -123,7 +123,7 @@ fn trace_runs(runs: Runs, visit: fn(Int, Traced)) {
   var machine = Machine {}
   for file in runs.machines { parse_file(file, text => machine.load(text)) }
 
-  for index, line in runs.commands {
+  for index, line in runs.lines() {
     title = "run {index + 1}, {trace_text.quote(line)},"
     exit_code = tracer.run(
       machine,
@@ -137,6 +137,9 @@ fn trace_runs(runs: Runs, visit: fn(Int, Traced)) {
     Console.print("# {title} exited with {exit_code}")
   }
 }
+
+// The commands as they were typed, since a name on the machine needn't be UTF-8.
+fn Runs.lines(self) -> List<List<u8>> { @commands.map(line => system.raw_name_bytes(line)) }
 
 fn explain(why: Unfinished) -> Text {
   match why {
