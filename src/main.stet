@@ -99,6 +99,9 @@ fn check(rules: [Rule], runs: Runs) -> u8 {
     }
   }
 
+  // If a run doesn't finish, there's no verdict.
+  claim if succeeds { trace_runs returned _ }
+
   // However the runs end, the report is printed unless nothing was refused.
   claim after Audit.check(_, _, _) returned _ {
     Audit.passed returned true
@@ -120,6 +123,11 @@ fn check(rules: [Rule], runs: Runs) -> u8 {
 
 // Passes `visit` each call with its run's number, and prints a comment on how each run ended.
 fn trace_runs(runs: Runs, visit: fn(Int, Traced)) {
+  // It succeeds only if every run has finished.
+  claim if succeeds {
+    tracer.run never failed and tracer.run.calls.size == runs.commands.size
+  }
+
   var machine = Machine {}
   for file in runs.machines { parse_file(file, text => machine.load(text)) }
 

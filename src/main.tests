@@ -348,6 +348,25 @@ test "a run that doesn't finish exits with 3" with scenarios {
   })
 }
 
+test "a run that doesn't finish gives no policy, and passes no check" with scenarios {
+  action = each("learn", "check -p policy")
+  (stuck, why) = each(
+    ("/spin", "didn't finish within --max-steps"),
+    ("/hang", "can't finish, since every process is waiting"),
+    ("/gone", "couldn't start: MISSING"),
+  )
+  with_tool(() => {
+    write_file("spin", "program /spin\njump 0\nend")
+    write_file("hang", "program /hang\nsys pipe, 999\nsys read, 3, 999, 1\nend")
+    write_file("policy", sysrec("learn '/cat src/a'").stdout + "call pipe")
+    expect sysrec("{action} -m spin -m hang '/cat src/a' {stuck} '/cat src/a'") == CommandResult {
+      exit_code: 3,
+      stdout: "# run 1, \"/cat src/a\", exited with 0\n",
+      stderr: "sysrec: run 2, \"{stuck}\", {why}\n",
+    }
+  })
+}
+
 // It reads the secret, and leaves behind a child that never ends.
 const lingering_thief = """
   program /thief
