@@ -1,5 +1,6 @@
 // These tests run the real main, with its files and streams simulated.
 import server/scenarios { CommandResult, run_command, write_file }
+import ./calls
 import ./samples { need }
 import ./trainings { Plans, Use, all_files, is_read_or_run, is_used }
 
@@ -116,6 +117,88 @@ test "check follows a child into another program, in the folder that it inherite
   with_tool(() => {
     write_file("policy", learn_on(shell, "'/sh a'").stdout)
     expect sysrec("check -p policy -m tools '/sh b'") == CommandResult { exit_code: 1, stdout }
+  })
+}
+
+// It makes every kind of call, and each one succeeds.
+const every_call = """
+  server 1.2.3.4:5 ""
+  program /bin/all
+    sys mkdir, "d"
+    sys chdir, "d"
+    sys open, "a", WRITE|CREATE|EXCLUSIVE
+    sys dup, 3
+    sys dup2, 4, 1
+    sys write, 1, "hi", 2
+    sys close, 3
+    sys rename, "a", "b"
+    sys stat, "b"
+    sys list, ".", 0, 999, 8
+    sys unlink, "b"
+    sys rmdir, "."
+    sys pipe, 999
+    sys read, 0, 999, 8
+    sys connect, "\\x01\\x02\\x03\\x04\\x00\\x05"
+    sys fork
+    jne r0, 0, parent
+    sys exec, "../bin/quit", "now"
+  parent:
+    sys wait, r0
+    sys exit, r0
+  end
+  program /bin/quit
+    sys exit, 0x1c8
+  end
+  """
+
+test "trace decodes every kind of call" with scenarios {
+  stdout = """
+    [1 /bin/all] mkdir(/d) = 0
+    [1 /bin/all] chdir(/d) = 0
+    [1 /bin/all] open(/d/a, WRITE|CREATE|EXCLUSIVE) = 3
+    [1 /bin/all] dup(3</d/a>) = 4
+    [1 /bin/all] dup2(4</d/a, from 1:3>, 1) = 1
+    [1 /bin/all] write(1</d/a, from 1:3>, "hi", 2) = 2
+    [1 /bin/all] close(3</d/a>) = 0
+    [1 /bin/all] rename(/d/a, /d/b) = 0
+    [1 /bin/all] stat(/d/b) = 2
+    [1 /bin/all] list(/d, 0, "b", 8) = 1
+    [1 /bin/all] unlink(/d/b) = 0
+    [1 /bin/all] rmdir(/d) = 0
+    [1 /bin/all] pipe([3, 5]) = 0
+    [1 /bin/all] read(0<console>, "", 8) = 0
+    [1 /bin/all] connect(1.2.3.4:5) = 6
+    [1 /bin/all] fork() = 2
+    [2 /bin/all] exec(/bin/quit, "now") = 0
+    [2 /bin/quit] exit(200) = 0
+    [1 /bin/all] wait(2) = 200
+    [1 /bin/all] exit(200) = 0
+    # run 1, "/bin/all", exited with 200
+
+    """
+  expect calls.Call.all.all(call => stdout.contains("] {call.name}("))
+  with_tool(() => {
+    write_file("tools", every_call)
+    expect sysrec("trace -m tools /bin/all") == CommandResult { stdout }
+  })
+}
+
+test "every call of every run is learned and checked" with scenarios {
+  runs = " /bin/all".repeat(5)
+  needed = """
+    call close; call dup; call dup2; call exit; call fork; call pipe; call wait
+    exec /bin/quit; connect 1.2.3.4:5; chdir /d; list /d; stat /d/b; read /d/a; read console
+    write /d/a; write /d/b; create /d/a; create /d/b; delete /d/a; delete /d/b; mkdir /d; rmdir /d
+    """
+  with_tool(() => {
+    learned = learn_on(every_call, runs).stdout
+    expect policy_text.parse(learned) == policy_text.parse(needed.replace(";", "\n"))
+    expect learned.count(" in 5 runs\n") == 22
+
+    write_file("policy", learned)
+    expect sysrec("check -p policy -m tools {runs}").stdout.contains("\n# 0 of 100 calls ")
+    write_file("policy", "")
+    expect sysrec("check -p policy -m tools {runs}").stdout.contains("\n# 100 of 100 calls ")
   })
 }
 
