@@ -11,6 +11,7 @@ type Step =
   | dup2(SmallHandle, SmallHandle)
   | fork
   | exec
+  | failed_exec
 
 type Steps = List<Step> where it.size <= 24
 
@@ -38,6 +39,7 @@ fn machine_for(steps: [Step], kind: Probe) -> Machine {
       :fork =>
         "sys fork; jeq r0, 0, child{index}; sys wait, r0; call probe; sys exit, 0; child{index}:"
       :exec => "sys exec, \"p{index}\", \"\"; {probe}; buffer: space 8; end; program /p{index}"
+      :failed_exec => `sys exec, "x", ""`
     }
 
     source += "; call probe;"
@@ -125,6 +127,8 @@ test "dup2 clears close-on-exec, except from a handle to itself" {
     :open(:y, false),
   ])
 }
+
+test "an exec that fails closes no handle" { check_handles([:open(:x, true), :failed_exec]) }
 
 test "a pipe's handles are read from memory, and remember who made them" {
   var origins = List<Origin?>()
