@@ -77,6 +77,28 @@ test "fork fails when there are 1024 processes" {
   expect exit_code(source) == 24
 }
 
+test "dup2 closes what its target led to" {
+  expect results("sys pipe, buffer; sys dup2, 0, 4; sys read, 3, buffer, 1; sys exit, 0")
+    == "0 4 0 exit(0)"
+}
+
+test "a folder is gone after rmdir" {
+  expect results(`sys mkdir, "d"; sys rmdir, "d"; sys chdir, "d"; sys exit, 0`)
+    == "0 0 missing exit(0)"
+}
+
+test "exec passes all of an argument of 4,095 bytes, and refuses a longer one" {
+  longest = "/".repeat(4094) + "a"
+  source = "sys exec, \"next\", \"/{longest}\"; sys exec, \"next\", \"{longest}\""
+  expect results(source, "program /next; sys stat, r1; sys exit, 0; end") == "too_long 0 3 exit(0)"
+}
+
+test "a program and its argument have to fit in memory together" {
+  source = `sys exec, "huge", ""; sys exec, "next", "12345678"; sys exec, "next", "1234567"`
+  more = "file /huge \"SIM1{"x".repeat(65537)}\"; program /next; space 65528; end"
+  expect results(source, more) == "not_program too_long 0 bad_instruction"
+}
+
 test "a run that can't finish says why" {
   expect exit_code("sys pipe, buffer; sys fork; sys read, 3, buffer, 1") fails :deadlocked
   expect exit_code("sys exit, 9", max_steps: 2) == 9
