@@ -4,7 +4,7 @@ import ./trace_text
 import ./tracer { TracedCall }
 
 pub type Evidence { call_count: Size = 0, runs: Set<Int> = Set(), example: Text = "" }
-  claim not @example.has('\n')
+  claim trace_text.is_printable(@example)
 
 pub fn Evidence.new() -> Evidence { Evidence {} }
 

@@ -14,8 +14,8 @@ pub fn line(traced: Traced) -> Text {
 }
 
 pub fn call_line(call: TracedCall) -> Text {
-  // Nothing that a program puts in a call can start another line.
-  claim not result.has('\n')
+  // Nothing that a program puts in a call can start another line, or make a terminal hide a rule.
+  claim is_printable(result)
 
   outcome: Text = match call.outcome {
     :ok(value) => "{value}"
@@ -25,14 +25,18 @@ pub fn call_line(call: TracedCall) -> Text {
   "[{call.pid} {show(call.program)}] {request_text(call)} = {outcome}"
 }
 
+pub spec fn is_printable(text: [u8]) -> Bool {
+  every byte in text { byte is ' '..='~' }
+}
+
 pub fn quote(bytes: [u8]) -> Text {
-  claim not result.has('\n')
+  claim is_printable(result)
 
   "\"{codec.escape_bytes(bytes)}\""
 }
 
 fn request_text(call: TracedCall) -> Text {
-  claim not result.has('\n')
+  claim is_printable(result)
 
   match call.request {
     :exit(code) => "exit({code})"
@@ -71,14 +75,14 @@ fn request_text(call: TracedCall) -> Text {
 }
 
 fn flags_text(flags: Flags) -> Text {
-  claim not result.has('\n')
+  claim is_printable(result)
 
   Flag.all.filter(flag => flags.has(flag)).map(flag => flag.name.upper_ascii()).join("|")
 }
 
 // A handle that was duplicated or inherited also shows who opened it, and with what number.
 fn handle_text(call: TracedCall, handle: Handle) -> Text {
-  claim not result.has('\n')
+  claim is_printable(result)
 
   origin = call.origin else return "{handle}"
   if origin.object is :console or (origin.pid == call.pid and origin.handle == handle) {
