@@ -17,6 +17,7 @@ fn mistake(text: Str) -> Text {
 test mistake {
   "link /a"                       => "1: expected folder, file, server or program"
   "folder tmp"                    => "1: expected an absolute path"
+  `folder "/a\x00"`               => "1: expected an absolute path"
   "file /a \"\"\nfolder /a/b"     => "2: a file and a folder would have the same name"
   "server example.org \"\""       => "1: expected an address like 10.0.0.7:443"
   "\nprogram /x\nret"             => "2: the program has no 'end'"

@@ -52,3 +52,15 @@ test "a connection gives its server's reply" {
   expect streams.read_three(connection) == "hi"
   expect streams.connect("1.2.3.4:6") fails :unreachable
 }
+
+test "reading nothing doesn't wait, and writing nothing doesn't grow a file" {
+  var streams = sample_streams(), nothing = List<u8>()
+  (reader, _) = streams.open_pipe()
+  expect streams.read(reader, edit nothing) == 0
+
+  writer = streams.open_file("/a", Flags { bits: 2 })
+  expect streams.write(writer, "xy") == 2
+  emptied = streams.open_file("/a", Flags { bits: 11 })
+  expect streams.write(writer, "") == 0
+  expect streams.read_three(emptied) == ""
+}
