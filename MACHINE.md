@@ -36,7 +36,7 @@ Each takes 8 bytes, as laid out in src/cpu.stet. R is a register, and V is a val
 | Instruction | Meaning |
 |-|-|
 | `set R, V` | R becomes V |
-| `add`, `sub`, `mul`, `div`, `rem`, `band`, `bor`, `bxor`, `shl`, `shr`, with `R, V` | Unsigned arithmetic on R, which wraps |
+| `add`, `sub`, `mul`, `div`, `rem`, `band`, `bor`, `bxor`, `shl`, `shr`, with `R, V` | Unsigned arithmetic on R, which wraps. A shift uses the low five bits of V |
 | `load`, `store`, `loadb`, `storeb`, with `R, V` | Moves a word or a byte between R and the address V |
 | `push V`, `pop R`, `jump V`, `call V`, `ret` | As usual |
 | `jeq`, `jne`, `jlt`, `jge`, with `R, V, LABEL` | Compares R with V as signed numbers, and may jump |

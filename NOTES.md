@@ -1,7 +1,12 @@
 # Notes
 
 ## Open questions about the spec
-- **A tool reads three files, and replaces each by renaming the same temporary path over it. Does reading widen?** No, for now. Paths count as one if the last files that were renamed to them, in any run, began at the same path. That can depend on the order of the runs, but it only ever keeps a folder from widening.
+- **A tool reads three files, and replaces each by renaming the same temporary path over it. Does reading widen?** No, for now. Paths count as one if the last files that were renamed to them, in any run, began at the same path. That can depend on the order of the runs, but it only ever keeps a folder from widening. The alternative is to count just the files that were used, which would widen reading here, in any order.
+- **A tool saves three files by renaming `a.tmp` to `a`, and so on, and reads nothing. May it read the whole folder?** Yes, for now, and delete in it too, since a rename needs `read` and `delete` on its source. So `check` passes a later run that reads a secret there. The alternative is not to count renames toward a folder's `read`, and then a save by a new temporary name would be refused.
+- **A tool opens three files that exist with READ, WRITE and CREATE, and only reads them. May it create files in that folder?** Yes, for now, though it can't write to them. Rule 1 asks for `create` on those three, so it outranks rule 2 here. The alternative is to count only files that were really made toward the folder.
+- **A tool opens a file and renames it to a path that it may write but not read. May it read what's then written there, through the old handle?** Yes, for now, since a handle keeps the path that it was opened by. The alternative is to take rule 5 to mean the path that the file has at each call.
+- **Should the simulated disk have a size?** It has none, for now, so a program can use up real memory: about 1 GB in 100,000 instructions. The alternative is a limit, beyond which a write fails.
+- **Should a run be able to start with a program that has a space in its path?** It can't, for now, since the first space begins the argument. Another program can `exec` it. The alternative is to accept `%20` there, as a policy does.
 
 ## Rules that must always hold
 1. Every call that succeeded in my training runs is allowed by the policy.

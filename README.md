@@ -28,7 +28,7 @@ Each quoted command is one run, on a new copy of the machine. `trace` prints eve
 
 `[3 /bin/cc]` is the process, and `from 1:3` means that its handle is a copy of the one that process 1 opened as 3.
 
-`--widen-at N` sets how many different files earn a rule for their folder, which is 3 by default. `--max-steps N` gives up on a run that may never end. The exit code is 1 if `check` would have refused a call that succeeded, 2 for a bad option or file, and 3 if a run couldn't start or finish.
+`--widen-at N` sets how many different files earn a rule for their folder, which is 3 by default. `--max-steps N` gives up on a run that may never end. The exit code is 1 if `check` would have refused a call that succeeded, 2 for a bad option or file, and 3 if a run couldn't start or finish. If output is lost, as on a full disk, 101 takes the place of 0.
 
 ## Policies
 
@@ -52,21 +52,21 @@ A rename needs `read` and `delete` on its source, and `write` and `create` on it
 The proofs run from a traced call to the printed policy, and from a policy's text to `check`'s exit code. They take the tracer's word for which file a call used, and they're about runs that don't crash the command itself.
 
 ### Proved
-- **Paths.** Every path in a decoded call is resolved to the place that it names, and no place has two spellings.
+- **Paths.** Resolving a path gives the place that it names, and no place has two spellings. Every path in a decoded call is a resolved one, and neither those nor the paths on the disk are over the limit on a path's length.
 - **Needs.** A call needs just what the table above says, on just the path that it names or that its handle was traced to. So reading never earns writing.
 - **Learning.** For the calls that were recorded, and the rules that are read back from the printed policy:
   - Every call that succeeded is allowed. Each rule has one behind it, of the same kind, and a failed call earns nothing.
   - A path that was read, run or passed to `stat` can be written, created or deleted only if that was seen too, even under a rule for its folder. That includes the program that a run starts with.
   - A folder gets a rule only for `stat`, `read`, `write`, `create` or `delete`, and only when enough different files in it were used in that way. A file that was traced through renames counts once.
-- **Printing.** The policy's text has the drafted rules and no others, whatever is in a name or in the evidence. All else that `learn` prints is comments, and it prints no policy if a run doesn't finish.
+- **Printing.** The policy's text has the drafted rules and no others, whatever is in a name or in the evidence. Names and calls are shown in printable ASCII. All else that `learn` prints is comments, and it prints no policy if a run doesn't finish.
 - **Reading.** If a policy is accepted, its rules are just those that its lines spell. None of them allows a call that couldn't be decoded.
-- **Checking.** The decision tree allows just what the rules do. A lookup in it always ends, can't crash and allocates nothing. `check` counts a call as refused just when it succeeded and no rule allows something that it needs, and a finished check exits with 0 just when there's no such call.
+- **Checking.** The decision tree allows just what the rules do. A lookup in it always ends, can't crash and allocates nothing. `check` counts a call as refused just when it succeeded and no rule allows something that it needs, and a finished check exits with 0 just when there's no such call. It gives no verdict unless every run finishes, but once a call is refused, it prints its report however the runs end.
 - No program can crash the processor or the decoding of a call.
 
 The compiler checks that a simulated run reaches nothing outside itself, and the command's limits let it read only the files that you name.
 
 ### Only tested
-- Taking the right bytes and flags from a program's memory, and keeping track of its working folder.
+- Taking the right bytes and flags from a program's memory, and resolving its paths from the right working folder.
 - Following handles through `dup`, `fork` and `exec`, against the bytes that generated programs really read and the files that really grow.
 - Following each file through its renames, against a plain model.
 - That the kernel changes a file only for a call that needs that kind of change.
