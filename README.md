@@ -52,7 +52,7 @@ A rename needs `read` and `delete` on its source, and `write` and `create` on it
 The proofs run from a traced call to the printed policy, and from a policy's text to `check`'s exit code. They take the tracer's word for which file a call used, and they're about runs that don't crash the command itself.
 
 ### Proved
-- **Paths.** Resolving a path gives the place that it names, and no place has two spellings. Every path in a decoded call is a resolved one, and neither those nor the paths on the disk are over the limit on a path's length.
+- **Paths.** Resolving a path gives the place that it names, and no place has two spellings. Every path in a decoded call is resolved and within the limit on length, and a machine file can't add a longer one.
 - **Needs.** A call needs just what the table above says, on just the path that it names or that its handle was traced to. So reading never earns writing.
 - **Learning.** For the calls that were recorded, and the rules that are read back from the printed policy:
   - Every call that succeeded is allowed. Each rule has one behind it, of the same kind, and a failed call earns nothing.
