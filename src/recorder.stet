@@ -13,7 +13,8 @@ import ./tracer { TracedCall }
 const files_to_name = 6
 
 // A successful call had this need, and its file was the one that began at the path `file`.
-data Use { need: Need, file: List<u8> }
+// `counts` is whether that's a reason to allow the same in the rest of the folder.
+data Use { need: Need, file: List<u8>, counts: Bool }
 
 pub type Recorder {
   started: List<List<u8>>,  // The path of each run's first program.
@@ -24,14 +25,16 @@ pub type Recorder {
 }
   claim sums_up(@history, @observed, @renames)
 
-// What's kept is just the needs in the history, and for each one just the files that it came from.
+// What's kept is just the needs in the history, and for each one just the files that count.
 spec fn sums_up(history: [Use], observed: Map<Need, Evidence>, renames: Renames) -> Bool {
   (every need: Need {
     observed.has(need) == any use in history { use.need == need }
   })
     and (every need, _ in renames.files_used { observed.has(need) })
     and every use: Use {
-      history.has(use) == (observed.has(use.need) and renames.is_behind(use.file, use.need))
+      if use.counts {
+        history.has(use) == (observed.has(use.need) and renames.is_behind(use.file, use.need))
+      }
     }
 }
 
@@ -91,8 +94,13 @@ pub fn Recorder.record(edit self, run: Int, call: TracedCall) {
   }
 }
 
+// A file counts toward reading its folder only if it's opened or read.
 spec fn uses_by(call: TracedCall, needed: [Need]) -> List<Use> {
-  needed.map(need => Use { need, file: call.renamed_from else need.target })
+  needed.map(need => Use {
+    need,
+    file: call.renamed_from else need.target,
+    counts: need.access is not :read or call.request is :open(_, _) | :read(_, _),
+  })
 }
 
 // Keeps which file a need has come from, before the need itself is kept in `observed`.
@@ -155,15 +163,25 @@ spec fn widens_only_with_enough_files(rules: [Rule], history: [Use], threshold: 
     if rule.scope is :folder {
       rule.access is :stat | :read | :write | :create | :delete
         and has_enough_files(rule, history, threshold)
+        and has_enough_paths(rule, history, threshold)
     }
   }
 }
 
-// Any set with fewer files leaves out one that was used under the rule.
+// Any set with fewer files leaves out one that counts toward the rule.
 spec fn has_enough_files(rule: Rule, history: [Use], threshold: Int) -> Bool {
   every files: Set<List<u8>> {
-    files.size >= threshold
-      or any use in history { rule.covers(use.need) and not files.has(use.file) }
+    files.size >= threshold or any use in history {
+      use.counts and rule.covers(use.need) and not files.has(use.file)
+    }
+  }
+}
+
+spec fn has_enough_paths(rule: Rule, history: [Use], threshold: Int) -> Bool {
+  every paths: Set<List<u8>> {
+    paths.size >= threshold or any use in history {
+      use.counts and rule.covers(use.need) and not paths.has(use.need.target)
+    }
   }
 }
 

@@ -95,7 +95,16 @@ test "a folder's evidence names its first few files" {
   expect learned(source).contains("  # 8 names used: a, b, c, d, e, f and 2 more\n")
 }
 
-type Step = stat(File) | open(File) | read | write | unlink(File) | rename(File, File)
+type Step =
+  | stat(File)
+  | open(File)
+  | read
+  | write
+  | truncate(File)
+  | unlink(File)
+  | rename(File, File)
+  | fork  // The child takes the remaining steps.
+
 type Steps = List<Step> where it.size <= 12
 type Runs = List<Steps> where it.size <= 3
 
@@ -105,56 +114,82 @@ fn Step.source(self) -> Text {
     :open(file) => "sys close, 3; sys open, \"{file.path()}\", READ|WRITE|CREATE"
     :read => "sys read, 3, buffer, 1"
     :write => "sys write, 3, buffer, 1"
+    :truncate(file) => "sys open, \"{file.path()}\", WRITE|TRUNCATE; sys close, r0"
+    :fork => "sys fork; jne r0, 0, buffer"
     :unlink(file) => "sys unlink, \"{file.path()}\""
     :rename(from, to) => "sys rename, \"{from.path()}\", \"{to.path()}\""
   }
 }
 
 // The file that began at `first` was used while it was at `place`.
-data FileUse { access: policy.Access, place: File, first: File }
+// `counts` is whether that counts toward a rule for the folder.
+data FileUse { access: policy.Access, place: File, first: File, counts: Bool = true }
 
 fn FileUse.need(self) -> Need { samples.need(@access, @place.path()) }
 
+data ModelFile { first: File, is_own: Bool }
+
 // A plain model of one run, which starts with all the files in place.
 fn uses_in(steps: [Step]) -> List<FileUse> {
-  var disk = Map.of(all_files(), file => (file, file)), opened: FileUse? = none
-  var found = List<FileUse>()
+  var disk = Map.of(all_files(), file => (file, ModelFile { first: file, is_own: false }))
+  var found = List<FileUse>(), opened: FileUse? = none
   for step in steps {
     match step {
       :stat(place) =>
-        found.push(FileUse { access: :stat, place, first: disk.get(place) else continue })
+        found.push(FileUse { access: :stat, place, first: disk.get(place)?.first else continue })
       :open(place) => {
-        use = FileUse { access: :read, place, first: disk.get_or_insert(place, place) }
+        first = disk.get_or_insert(place, ModelFile { first: place, is_own: true }).first
+        use = FileUse { access: :read, place, first }
         found.extend([use, FileUse { ..use, access: :create }])
         opened = use
       }
       :read => found.push(opened else continue)
       :write => found.push(FileUse { ..(opened else continue), access: :write })
-      :unlink(place) =>
-        found.push(FileUse { access: :delete, place, first: disk.swap_remove(place) else continue })
+      :truncate(place) => {
+        edit file = disk.get(place) else continue
+        file.is_own = true
+        found.push(FileUse { access: :write, place, first: file.first })
+      }
+      :unlink(place) => {
+        file = disk.swap_remove(place) else continue
+        found.push(FileUse { access: :delete, place, first: file.first })
+      }
       :rename(from, to) => {
-        first = disk.swap_remove(from) else continue
-        disk[to] = first
-        for access in [policy.Access.read, :delete] {
-          found.push(FileUse { access, place: from, first })
+        file = disk.swap_remove(from) else continue
+        disk[to] = file
+        first = file.first
+        if not file.is_own {
+          found.push(FileUse { access: :read, place: from, first, counts: false })
         }
 
+        found.push(FileUse { access: :delete, place: from, first })
         for access in [policy.Access.write, :create] {
           found.push(FileUse { access, place: to, first })
         }
       }
+      :fork => {}
     }
   }
 
   found
 }
 
-test "a folder's rule has enough different files behind it, however they move" (runs: Runs) {
+fn recorded_runs(runs: [Steps]) -> Recorder {
   files = all_files().map(file => "file {file.path()} \"\"").join(";")
-  recorder = recorded(runs.map(steps => steps.map(step => step.source()).join(";")), files)
+  recorded(runs.map(steps => steps.map(step => step.source()).join(";")), files)
+}
+
+test "runs need just what they do to each file, whoever made it and however it moves" (runs: Runs) {
+  needed = recorded_runs(runs).observed.keys().filter(need => need.access is not :call)
+  expect Set.of(needed) == Set.of(runs.flat_map(steps => uses_in(steps)).map(use => use.need()))
+}
+
+test "a folder's rule has enough different files behind it, however they move" (runs: Runs) {
+  recorder = recorded_runs(runs)
   all_uses = runs.flat_map(steps => uses_in(steps))
+  counted = all_uses.filter(use => use.counts)
   for use in all_uses {
-    expected = all_uses
+    expected = counted
       .filter(other => other.need() == use.need())
       .map(other => other.first.path().into_bytes())
     expect Set.of(recorder.renames.files_behind(use.need())) == Set.of(expected)
@@ -162,9 +197,11 @@ test "a folder's rule has enough different files behind it, however they move" (
 
   for threshold in 2..=3 {
     for rule in policy_text.parse(recorder.policy(threshold)) {
-      covered = all_uses.filter(use => rule.covers(use.need()))
-      file_count = Set.of(covered.map(use => use.first)).size
-      if rule.scope is :folder { expect file_count >= threshold }
+      covered = counted.filter(use => rule.covers(use.need()))
+      if rule.scope is :folder {
+        expect Set.of(covered.map(use => use.first)).size >= threshold
+        expect Set.of(covered.map(use => use.place)).size >= threshold
+      }
     }
   }
 }

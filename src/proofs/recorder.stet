@@ -31,7 +31,9 @@ proof fn draft_is_justified(recorder: Recorder, threshold: Threshold, rules: [Ru
     covered = observed.keys().filter(need => rule.covers(need))
     prove draft.count_files(covered, recorder.renames) >= threshold
     prove every need in covered {
-      every file in recorder.renames.files_behind(need) { history.has(Use { need, file }) }
+      every file in recorder.renames.files_behind(need) {
+        history.has(Use { need, file, counts: true })
+      }
     }
   }
 }
