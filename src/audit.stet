@@ -32,7 +32,7 @@ pub fn Audit.new(rules: [Rule]) -> Audit {
 pub spec fn Audit.rules(self) -> List<Rule> { @tree.rules }
 
 pub fn Audit.check(edit self, run: Int, call: TracedCall) {
-  spec asked = needs.of(call.request, call.origin)
+  spec asked = needs.of(call)
   spec succeeded = call.outcome is :ok(_)
   claim @rules() == old @rules()
   claim @needed == old @needed + if succeeded { asked } else { [] }
@@ -52,7 +52,7 @@ pub fn Audit.check(edit self, run: Int, call: TracedCall) {
   }
 
   @call_count += 1
-  var lacking = needs.of(call.request, call.origin)
+  var lacking = needs.of(call)
   @needed = proof_only(@needed + if call.outcome is :ok(_) { lacking } else { [] })
   lacking.retain(need => not @tree.allows(need))
   if lacking.is_empty() { return }

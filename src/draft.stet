@@ -9,7 +9,8 @@ pub type Threshold = Int where it >= 2, "has to be at least 2"
 pub data Renames {
   // For each path that files were renamed to, the last of them.
   first_names: Map<List<u8>, List<u8>> = Map(),
-  // For each need that came from using a renamed file, all the files that it came from.
+  // For each need that came from using a renamed file, all the files that count for it. A `read`
+  // that only renames have needed has none.
   files_used: Map<Need, Set<List<u8>>> = Map(),
 }
 
@@ -108,6 +109,7 @@ fn earned_rules(observed: Set<Need>, renames: Renames, threshold: Threshold) -> 
     if widest.scope is :folder
         and group.size >= threshold
         and count_paths(group, renames) >= threshold
+        and count_last_files(group, renames) >= threshold
         and count_files(group, renames) >= threshold {
       prove widest_rule(group[0]) == widest
       proof filter_same(needs, need => widest_rule(need) == widest, need => widest.covers(need))
@@ -121,12 +123,28 @@ fn earned_rules(observed: Set<Need>, renames: Renames, threshold: Threshold) -> 
 // There are enough different paths, even when all the names of a renamed file count as one.
 spec fn is_enough(needs: [Need], renames: Renames, threshold: Int) -> Bool {
   needs.size >= threshold
+    and count_paths(needs, renames) >= threshold
     and Set.of(needs.map(need => renames.first_name(need.target))).size >= threshold
 }
 
 // Paths that ended up with the same file count as one.
-fn count_paths(needs: [Need], renames: Renames) -> Size {
+fn count_last_files(needs: [Need], renames: Renames) -> Size {
   Set.of(needs.map(need => renames.first_name(need.target))).size
+}
+
+pub fn count_paths(needs: [Need], renames: Renames) -> Size {
+  // A path counts only if some file does there, and then only once.
+  claim every paths: Set<List<u8>> {
+    if every need in needs {
+      renames.files_behind(need).is_empty() or paths.has(need.target)
+    } {
+      result <= paths.size
+    }
+  }
+
+  Set.of(
+    needs.filter(need => not renames.files_behind(need).is_empty()).map(need => need.target)
+  ).size
 }
 
 pub fn count_files(needs: [Need], renames: Renames) -> Size {

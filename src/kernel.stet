@@ -27,8 +27,9 @@ pub fn Command.parse(line: [u8]) -> Command {
   Command { path: names.resolve("/", path), argument: argument else [] }
 }
 
-// What a tracer is shown: a call that has just finished, or a crash.
-pub type Event = call(Request, Outcome) | crash(Fault, address: u32)
+// What a tracer is shown: a call that has just finished, or a crash. It has to be told whether a
+// rename's source was the run's own file, since no result shows whether an open made its file.
+pub type Event = call(Request, Outcome, moves_own_file: Bool) | crash(Fault, address: u32)
 
 pub type Unfinished = not_started(Errno) | deadlocked | out_of_steps
 
@@ -154,6 +155,7 @@ fn Kernel.attempt<E>(
   // Every path that's acted on or reported is resolved, however the program spelled it.
   proved require request.has_valid_paths()
 
+  moves_own_file = request is :rename(source, _) and @streams.machine.disk.has_own_file(source)
   outcome = @outcome(edit process, request) else {
     process.waiting_on = request
     return false
@@ -164,7 +166,7 @@ fn Kernel.attempt<E>(
     :error(errno) => u32.wrap(-1 - Int(errno))
   }
 
-  observe(process.pid, :call(request, outcome), process.cpu.memory[..])
+  observe(process.pid, :call(request, outcome, moves_own_file), process.cpu.memory[..])
   true
 }
 

@@ -5,9 +5,9 @@ fn results(source: Str, more: Str = "") -> Text {
   var seen = List<Text>()
   _ = run(machine_with(source, more), main_command(), 100_000, (pid, event, _) => {
     text: Text = match event {
-      :call(:exit(code), _) => "exit({code})"
-      :call(_, :ok(value)) => "{value}"
-      :call(_, :error(errno)) => errno.name
+      :call(:exit(code), _, _) => "exit({code})"
+      :call(_, :ok(value), _) => "{value}"
+      :call(_, :error(errno), _) => errno.name
       :crash(fault, _) => fault.name
     }
 

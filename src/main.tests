@@ -187,13 +187,13 @@ test "every call of every run is learned and checked" with scenarios {
   runs = " /bin/all".repeat(5)
   needed = """
     call close; call dup; call dup2; call exit; call fork; call pipe; call wait
-    exec /bin/quit; connect 1.2.3.4:5; chdir /d; list /d; stat /d/b; read /d/a; read console
+    exec /bin/quit; connect 1.2.3.4:5; chdir /d; list /d; stat /d/b; read console
     write /d/a; write /d/b; create /d/a; create /d/b; delete /d/a; delete /d/b; mkdir /d; rmdir /d
     """
   with_tool(() => {
     learned = learn_on(every_call, runs).stdout
     expect policy_text.parse(learned) == policy_text.parse(needed.replace(";", "\n"))
-    expect learned.count(" in 5 runs\n") == 22
+    expect learned.count(" in 5 runs\n") == 21
 
     write_file("policy", learned)
     expect sysrec("check -p policy -m tools {runs}").stdout.contains("\n# 0 of 100 calls ")

@@ -1,15 +1,14 @@
 // The permissions that each call needs. Learning and checking both ask this one question.
 import ./calls { Call, Flags, Request }
 import ./policy { Access, Need }
-import ./tracer { Origin }
+import ./tracer { Origin, TracedCall }
 
 // These calls reach nothing outside the program, so a rule allows them by name.
 pub const plain_calls: List<Call> = [:exit, :fork, :wait, :close, :dup, :dup2, :pipe]
 
-// `origin` is what the call's handle leads to, if it has one.
-pub fn of(request: Request, origin: read Origin?) -> List<Need> {
+pub fn of(call: TracedCall) -> List<Need> {
   // A call needs just what README.md's table of rules says, on just the file that it uses.
-  claim every need: Need { result.has(need) == is_needed(request, origin, need) }
+  claim every need: Need { result.has(need) == is_needed(call, need) }
 
   // No call gets by without a rule.
   claim not result.is_empty()
@@ -17,18 +16,18 @@ pub fn of(request: Request, origin: read Origin?) -> List<Need> {
   // A permission to change a path is only ever needed by a call that asks to change that path.
   claim every need in result {
     if is_change(need.access) and need.target.first() == '/' {
-      asks_to_change(request, origin, need.target)
+      asks_to_change(call.request, call.origin, need.target)
     }
   }
 
   // And no such call gets by without one.
   claim every path: List<u8> {
-    if asks_to_change(request, origin, path) {
+    if asks_to_change(call.request, call.origin, path) {
       any need in result { is_change(need.access) and need.target == path }
     }
   }
 
-  match request {
+  match call.request {
     :exit(_) => [plain(:exit)]
     :fork => [plain(:fork)]
     :wait(_) => [plain(:wait)]
@@ -38,8 +37,8 @@ pub fn of(request: Request, origin: read Origin?) -> List<Need> {
     :pipe(_) => [plain(:pipe)]
     :exec(path, _) => [to(:exec, path)]
     :open(path, flags) => to_open(path, flags)
-    :read(_, _) => [through_handle(:read, origin)]
-    :write(_, _) => [through_handle(:write, origin)]
+    :read(_, _) => [through_handle(:read, call.origin)]
+    :write(_, _) => [through_handle(:write, call.origin)]
     :stat(path) => [to(:stat, path)]
     :list(path, _, _) => [to(:list, path)]
     :chdir(path) => [to(:chdir, path)]
@@ -47,9 +46,11 @@ pub fn of(request: Request, origin: read Origin?) -> List<Need> {
     :rmdir(path) => [to(:rmdir, path)]
     :unlink(path) => [to(:delete, path)]
     // It needs all that copying and deleting would. Otherwise a program could move a secret to
-    // where it may read, or replace a file that it may not write.
+    // where it may read, or replace a file that it may not write. But a run's own file holds only
+    // what the run put there.
     :rename(source, target) => {
-      [to(:read, source), to(:delete, source), to(:write, target), to(:create, target)]
+      changes: List<Need> = [to(:delete, source), to(:write, target), to(:create, target)]
+      if call.moves_own_file { changes } else { [to(:read, source)] + changes }
     }
     :connect(address) => [to(:connect, address)]
     :invalid(_, _) => [invalid()]
@@ -57,13 +58,15 @@ pub fn of(request: Request, origin: read Origin?) -> List<Need> {
 }
 
 // README.md's table of rules, a row at a time.
-spec fn is_needed(request: Request, origin: read Origin?, need: Need) -> Bool {
+spec fn is_needed(call: TracedCall, need: Need) -> Bool {
+  request = call.request
+  origin = call.origin
   target = need.target
   match need.access {
     :read => match request {
       :open(path, flags) => path == target and flags.has(:read)
       :read(_, _) => leads_to(origin, target)
-      :rename(source, _) => source == target
+      :rename(source, _) => source == target and not call.moves_own_file
       else => false
     }
     :write => match request {

@@ -4,7 +4,7 @@ import ./programs { machine_with, main_command }
 fn needed(source: Str) -> Text {
   var last = List<Need>()
   _ = tracer.run(machine_with(source, `server 1.2.3.4:5 ""`), main_command(), 1000, traced => {
-    if traced is :call(call) { last = of(call.request, call.origin) }
+    if traced is :call(call) { last = of(call) }
   })
 
   last.map(need => "{need.access} {need.target.utf8_lossy()}").join(", ")
@@ -35,3 +35,24 @@ test needed {
 }
 
 expect needed(`sys connect, "\x01\x02\x03\x04\x00\x05"; sys write, 3, 0, 1`) == "connect 1.2.3.4:5"
+
+test "a rename needs no reading just when its source is the run's own file, even if it fails" {
+  (earlier, is_own) = each(
+    (`sys open, "a", WRITE|TRUNCATE`, true),
+    (`sys open, "a", WRITE|TRUNCATE; sys rename, "a", "a"`, true),
+    (`sys unlink, "a"; sys open, "a", WRITE|CREATE`, true),
+    (`sys open, "b", WRITE|CREATE; sys rename, "b", "a"`, true),
+    (
+      `sys fork; jne r0, 0, parent; sys open, "a", WRITE|TRUNCATE; div r0, 0; parent: sys wait, r0`,
+      true,
+    ),
+    (`sys open, "a", WRITE|CREATE; sys write, 3, 0, 9`, false),
+    (`sys open, "a", WRITE|CREATE|EXCLUSIVE|TRUNCATE`, false),
+    (`sys open, "a", WRITE|TRUNCATE; sys unlink, "a"`, false),
+    (`sys open, "a", WRITE|TRUNCATE; sys rename, "bin/main", "a"`, false),
+  )
+  target = each("/c", "/missing/c")
+  changes = "delete /a, write {target}, create {target}"
+  expect needed("{earlier}; sys rename, \"a\", \"{target}\"")
+    == if is_own { changes } else { "read /a, {changes}" }
+}

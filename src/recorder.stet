@@ -51,16 +51,14 @@ pub fn Recorder.record(edit self, run: Int, call: TracedCall) {
   // It adds all that a successful call needs, and nothing else, and forgets nothing.
   claim every need: Need {
     @observed.has(need)
-      == ((old @observed).has(need)
-        or (call.outcome is :ok(_) and needs.of(call.request, call.origin).has(need)))
+      == ((old @observed).has(need) or (call.outcome is :ok(_) and needs.of(call).has(need)))
   }
 
   claim @started == old @started
 
   // Each of those needs is put down to the file that the call used.
   claim @history
-    == old @history
-      + if call.outcome is :ok(_) { uses_by(call, needs.of(call.request, call.origin)) } else { [] }
+    == old @history + if call.outcome is :ok(_) { uses_by(call, needs.of(call)) } else { [] }
 
   // A successful rename gives its target the first name of its source, and nothing else changes
   // one.
@@ -81,11 +79,14 @@ pub fn Recorder.record(edit self, run: Int, call: TracedCall) {
     @renames.first_names[target] = @renames.first_name(source)
   }
 
-  needed = needs.of(call.request, call.origin)
+  needed = needs.of(call)
   for need in needed {
     invariant sums_up(@history, @observed, @renames)
 
-    if call.renamed_from is not none or not @renames.files_used.is_empty() {
+    if need.access is :read and call.request is :rename(_, _) {
+      // Moving a file earns reading it, but adds no file toward reading its folder.
+      if not @observed.has(need) { @renames.files_used[need] = Set() }
+    } else if call.renamed_from is not none or not @renames.files_used.is_empty() {
       note_file(edit @renames, need, call.renamed_from, @observed)
     }
 

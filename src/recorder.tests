@@ -61,6 +61,23 @@ test "three files that are renamed into a folder do widen it" {
   expect learned_rules(source).has("write /out/*")
 }
 
+test "a path that's only moved doesn't count toward reading its folder, but is evidence for it" {
+  files = `file /b ""; file /c ""; file /d/1 ""; file /d/2 ""`
+  three_files = `sys open, "a", READ; sys rename, "d/1", "a"; sys open, "a", READ; `
+    + `sys open, "b", READ; sys rename, "c", "d/2"`
+  expect not recorded([three_files], files).policy(3).contains("read /*")
+
+  policy_file = recorded([three_files, `sys open, "x", READ|WRITE|CREATE`], files).policy(3)
+  expect policy_file.contains("read /*") and policy_file.contains("# 4 names used: a, b, c, x\n")
+}
+
+test "a file that's moved is protected as one that was read, unless it's the run's own" {
+  outputs = ["x", "y", "z"].map(name => "sys open, \"{name}\", WRITE|CREATE;").join("")
+  move = `sys rename, "a", "bin/a"`
+  expect not learned_rules(outputs + move).has("create /*")
+  expect learned_rules(outputs + `sys open, "a", WRITE|TRUNCATE;` + move).has("create /*")
+}
+
 test "failed calls earn no rule, and don't count toward a folder" {
   expect learned_rules(`sys stat, "a"; sys stat, "b"; sys stat, "c"; sys unlink, "d"`)
     == ["stat /a"]

@@ -23,6 +23,7 @@ pub data TracedCall {
   outcome: Outcome,
   origin: read Origin?,  // It's none unless the call is on a handle that's open.
   renamed_from: [u8]?,   // Its file's first path, if this or an earlier call renamed it.
+  moves_own_file: Bool,  // Whether it's a rename of a file that this run made or emptied.
   memory: [u8],
 }
 
@@ -55,7 +56,7 @@ pub fn run<E>(machine: Machine, command: Command, max_steps: Size?, visit: fn(Tr
 fn Tracer.explain(self, pid: Pid, event: Event, memory: [u8]) -> Traced {
   match event {
     :crash(fault, address) => :crash(pid, fault, address)
-    :call(request, outcome) => {
+    :call(request, outcome, moves_own_file) => {
       process = @processes[pid]
       origin = process.origin(request)
       renamed_from = @renamed_from(request, origin)
@@ -66,6 +67,7 @@ fn Tracer.explain(self, pid: Pid, event: Event, memory: [u8]) -> Traced {
         outcome,
         origin,
         renamed_from,
+        moves_own_file,
         memory,
       })
     }
@@ -98,19 +100,19 @@ fn Process.origin(self, request: Request) -> read Origin? {
 
 fn Tracer.follow(edit self, pid: Pid, event: Event, memory: [u8]) {
   match event {
-    :call(_, :error(_)) => {}
-    :crash(_, _) | :call(:exit(_), _) => @processes.swap_remove(pid)
-    :call(:fork, :ok(child)) => @processes[child] = copy @processes[pid]
-    :call(:open(path, flags), :ok(handle)) => {
+    :call(_, :error(_), _) => {}
+    :crash(_, _) | :call(:exit(_), _, _) => @processes.swap_remove(pid)
+    :call(:fork, :ok(child), _) => @processes[child] = copy @processes[pid]
+    :call(:open(path, flags), :ok(handle), _) => {
       origin = Origin { object: :file(path), pid, handle, renamed_from: @first_path(path) }
       @processes[pid].open(origin, flags.has(:close_on_exec))
     }
-    :call(:rename(source, target), _) => {
+    :call(:rename(source, target), _, _) => {
       first_path = @first_paths.swap_remove(source) else source
       @first_paths[target] = first_path
     }
-    :call(:unlink(path), _) => @first_paths.swap_remove(path)
-    :call(request, :ok(value)) => @processes[pid].follow(pid, request, value, memory)
+    :call(:unlink(path), _, _) => @first_paths.swap_remove(path)
+    :call(request, :ok(value), _) => @processes[pid].follow(pid, request, value, memory)
   }
 }
 

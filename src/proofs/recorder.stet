@@ -26,14 +26,46 @@ proof fn draft_is_justified(recorder: Recorder, threshold: Threshold, rules: [Ru
   }
 
   prove every rule in rules {
-    if rule.scope is :folder { has_enough_files(rule, history, threshold) }
+    if rule.scope is :folder {
+      has_enough_files(rule, history, threshold) and has_enough_paths(rule, history, threshold)
+    }
   } by {
     covered = observed.keys().filter(need => rule.covers(need))
-    prove draft.count_files(covered, recorder.renames) >= threshold
     prove every need in covered {
       every file in recorder.renames.files_behind(need) {
         history.has(Use { need, file, counts: true })
       }
+    }
+
+    if rule.scope is :folder {
+      counts_are_uses(rule, covered, recorder.renames, history, threshold)
+    }
+  }
+}
+
+// The paths and files that the drafter counted for a folder are all in the history.
+proof fn counts_are_uses(
+  rule: Rule,
+  covered: [Need],
+  renames: Renames,
+  history: [Use],
+  threshold: Int,
+) {
+  require draft.count_paths(covered, renames) >= threshold
+  require draft.count_files(covered, renames) >= threshold
+  require every need in covered { rule.covers(need) }
+  require every need in covered {
+    every file in renames.files_behind(need) { history.has(Use { need, file, counts: true }) }
+  }
+
+  claim has_enough_files(rule, history, threshold)
+  claim has_enough_paths(rule, history, threshold)
+
+  prove every need in covered {
+    renames.files_behind(need).is_empty() or any use in history { use.counts and use.need == need }
+  } by {
+    if renames.files_behind(need).first() is some(file) {
+      prove history.has(Use { need, file, counts: true })
     }
   }
 }
