@@ -543,6 +543,114 @@ test "moving a file earns reading it, but doesn't count toward reading its folde
   })
 }
 
+// One tool reads three files and replaces each from one temporary name. Another replaces two of
+// them.
+const replacing_tools = """
+  folder /t
+  file /d/a "1"
+  file /d/b "2"
+  file /d/c "3"
+  program /bin/all
+    sys open, "/d/a", READ
+    sys open, "/d/b", READ
+    sys open, "/d/c", READ
+    sys open, "/t/tmp", WRITE|CREATE
+    sys rename, "/t/tmp", "/d/a"
+    sys open, "/t/tmp", WRITE|CREATE
+    sys rename, "/t/tmp", "/d/b"
+    sys open, "/t/tmp", WRITE|CREATE
+    sys rename, "/t/tmp", "/d/c"
+    sys exit, 0
+  end
+  program /bin/two
+    sys open, "/t/b", WRITE|CREATE
+    sys rename, "/t/b", "/d/b"
+    sys open, "/t/c", WRITE|CREATE
+    sys rename, "/t/c", "/d/c"
+    sys exit, 0
+  end
+  """
+
+test "three files that were read widen their folder, whichever run replaces them last"
+    with scenarios {
+  stdout = """
+    # run 1, "/bin/two", exited with 0
+    # run 2, "/bin/all", exited with 0
+    # 7 rules, with a folder for 3 or more files. 0 failed calls earned nothing.
+
+    call exit                                 # 2 calls in 2 runs
+      # run 1: [1 /bin/two] exit(0) = 0
+
+    read /d/*                                 # 3 calls in 1 run
+      # run 2: [1 /bin/all] open(/d/a, READ) = 3
+      # 3 names used: a, b, c
+
+    write /d/*                                # 5 calls in 2 runs
+      # run 1: [1 /bin/two] rename(/t/b, /d/b) = 0
+      # 3 names used: b, c, a
+    write /t/*                                # 5 calls in 2 runs
+      # run 1: [1 /bin/two] open(/t/b, WRITE|CREATE) = 3
+      # 3 names used: b, c, tmp
+
+    create /d/*                               # 5 calls in 2 runs
+      # run 1: [1 /bin/two] rename(/t/b, /d/b) = 0
+      # 3 names used: b, c, a
+    create /t/*                               # 5 calls in 2 runs
+      # run 1: [1 /bin/two] open(/t/b, WRITE|CREATE) = 3
+      # 3 names used: b, c, tmp
+
+    delete /t/*                               # 5 calls in 2 runs
+      # run 1: [1 /bin/two] rename(/t/b, /d/b) = 0
+      # 3 names used: b, c, tmp
+
+    """
+  with_tool(() => {
+    expect learn_on(replacing_tools, "/bin/two /bin/all") == CommandResult { stdout }
+    expect policy_text.parse(learn_on(replacing_tools, "/bin/all /bin/two").stdout)
+      == policy_text.parse(stdout)
+  })
+}
+
+test "outputs that begin at one temporary name count as one, unlike the inputs that they replace"
+    with scenarios {
+  stdout = """
+    # run 1, "/bin/all", exited with 0
+    # 11 rules, with a folder for 3 or more files. 0 failed calls earned nothing.
+
+    call exit                                 # 1 call in 1 run
+      # run 1: [1 /bin/all] exit(0) = 0
+
+    read /d/*                                 # 3 calls in 1 run
+      # run 1: [1 /bin/all] open(/d/a, READ) = 3
+      # 3 names used: a, b, c
+
+    write /d/a                                # 1 call in 1 run
+      # run 1: [1 /bin/all] rename(/t/tmp, /d/a) = 0
+    write /d/b                                # 1 call in 1 run
+      # run 1: [1 /bin/all] rename(/t/tmp, /d/b) = 0
+    write /d/c                                # 1 call in 1 run
+      # run 1: [1 /bin/all] rename(/t/tmp, /d/c) = 0
+    write /t/tmp                              # 3 calls in 1 run
+      # run 1: [1 /bin/all] open(/t/tmp, WRITE|CREATE) = 6
+
+    create /d/a                               # 1 call in 1 run
+      # run 1: [1 /bin/all] rename(/t/tmp, /d/a) = 0
+    create /d/b                               # 1 call in 1 run
+      # run 1: [1 /bin/all] rename(/t/tmp, /d/b) = 0
+    create /d/c                               # 1 call in 1 run
+      # run 1: [1 /bin/all] rename(/t/tmp, /d/c) = 0
+    create /t/tmp                             # 3 calls in 1 run
+      # run 1: [1 /bin/all] open(/t/tmp, WRITE|CREATE) = 6
+
+    delete /t/tmp                             # 3 calls in 1 run
+      # run 1: [1 /bin/all] rename(/t/tmp, /d/a) = 0
+
+    """
+  with_tool(() => {
+    expect learn_on(replacing_tools, "/bin/all") == CommandResult { stdout }
+  })
+}
+
 test "tree draws a policy" with scenarios {
   with_tool(() => {
     write_file("policy", "read /src/*")
