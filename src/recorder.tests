@@ -222,3 +222,52 @@ test "a folder's rule has enough different files behind it, however they move" (
     }
   }
 }
+
+// A tool reads a file or not, and then saves a new one over it by way of a temporary path.
+data Save { file: File, temporary: File, reads_first: Bool }
+
+// These runs often rename several files to one path, or from one.
+type SavingRun = List<Save> where it.size <= 3
+type SavingRuns = List<SavingRun> where 2 <= it.size <= 3
+
+fn Save.steps(self) -> List<Step> {
+  reading: List<Step> = if @reads_first { [:open(@file)] } else { [] }
+  reading + [Step.unlink(@temporary), :open(@temporary), :rename(@temporary, @file)]
+}
+
+// The rules that the uses earn. It asks only whether each one happened, and never when.
+fn model_rules(all_uses: [FileUse], threshold: Int) -> Set<Rule> {
+  inputs = all_uses.filter(use => use.access is :read | :stat).map(use => use.place)
+  Set.of(all_uses.map(use => {
+    alike = all_uses.filter(
+      other => other.access == use.access and other.place.folder == use.place.folder
+    )
+    counted = alike.filter(other => other.counts)
+    has_unchanged_input = inputs.any(
+      input => input.folder == use.place.folder and not alike.any(other => other.place == input)
+    )
+    widens = Set.of(counted.map(other => other.place)).size >= threshold
+      and Set.of(counted.map(other => other.first)).size >= threshold
+      and (use.access is :read | :stat or not has_unchanged_input)
+    if widens { samples.folder(use.access, use.place.folder.text) } else { use.need().exact_rule() }
+  }))
+}
+
+fn check_rules(runs: [Steps]) {
+  all_uses = runs.flat_map(steps => uses_in(steps))
+  (forward, backward) = (recorded_runs(runs), recorded_runs(runs.reversed()))
+  for threshold in 2..=3 {
+    rules = policy_text.parse(forward.policy(threshold))
+    expect rules == policy_text.parse(backward.policy(threshold))
+    expect Set.of(rules.filter(rule => rule.access is not :call))
+      == model_rules(all_uses, threshold)
+  }
+}
+
+test "runs earn just the rules that a plain model gives, in either order" (runs: Runs) {
+  check_rules(runs)
+}
+
+test "so do runs that save over the same few files" (runs: SavingRuns) {
+  check_rules(runs.map(saves => saves.flat_map(save => save.steps())))
+}

@@ -2,7 +2,7 @@
 // policy should allow without asking the tracer or the recorder.
 import ./policy { Access }
 
-table Folder | text: Str {
+pub table Folder | text: Str {
   root       | "/"
   below      | "/d/"
 }
