@@ -5,10 +5,8 @@ import ./policy { Need, Rule }
 // How many different files it takes to earn a rule for their folder.
 pub type Threshold = Int where it >= 2, "has to be at least 2"
 
-// Tells which paths were the same file. A file is known by the path that it had first.
+// Tells which files were used at each path. A file is known by the path that it had first.
 pub data Renames {
-  // For each path that files were renamed to, the last of them.
-  first_names: Map<List<u8>, List<u8>> = Map(),
   // For each need that came from using a renamed file, all the files that count for it. A `read`
   // that only renames have needed has none.
   files_used: Map<Need, Set<List<u8>>> = Map(),
@@ -34,18 +32,12 @@ pub fn draft(
     }
   }
 
-  // A folder's rule takes enough different files in that folder.
+  // A folder's rule takes enough different paths in that folder, and enough different files that
+  // were used at them.
   claim every rule, _ in result {
     if rule.scope is :folder {
       rule.access.widens
         and is_enough(observed.keys().filter(need => rule.covers(need)), renames, threshold)
-    }
-  }
-
-  // Those are files that were used there, and not just ones that came to their paths later.
-  claim every rule, _ in result {
-    if rule.scope is :folder {
-      count_files(observed.keys().filter(need => rule.covers(need)), renames) >= threshold
     }
   }
 
@@ -90,7 +82,6 @@ pub fn draft(
 fn earned_rules(observed: Set<Need>, renames: Renames, threshold: Threshold) -> Set<Rule> {
   claim every rule in result {
     is_enough(observed.keys().filter(need => rule.covers(need)), renames, threshold)
-      and count_files(observed.keys().filter(need => rule.covers(need)), renames) >= threshold
   }
 
   needs = observed.keys()
@@ -103,13 +94,11 @@ fn earned_rules(observed: Set<Need>, renames: Renames, threshold: Threshold) -> 
   for widest, group in neighbors {
     invariant every rule in earned {
       is_enough(needs.filter(need => rule.covers(need)), renames, threshold)
-        and count_files(needs.filter(need => rule.covers(need)), renames) >= threshold
     }
 
     if widest.scope is :folder
         and group.size >= threshold
         and count_paths(group, renames) >= threshold
-        and count_last_files(group, renames) >= threshold
         and count_files(group, renames) >= threshold {
       prove widest_rule(group[0]) == widest
       proof filter_same(needs, need => widest_rule(need) == widest, need => widest.covers(need))
@@ -120,16 +109,8 @@ fn earned_rules(observed: Set<Need>, renames: Renames, threshold: Threshold) -> 
   earned
 }
 
-// There are enough different paths, even when all the names of a renamed file count as one.
 spec fn is_enough(needs: [Need], renames: Renames, threshold: Int) -> Bool {
-  needs.size >= threshold
-    and count_paths(needs, renames) >= threshold
-    and Set.of(needs.map(need => renames.first_name(need.target))).size >= threshold
-}
-
-// Paths that ended up with the same file count as one.
-fn count_last_files(needs: [Need], renames: Renames) -> Size {
-  Set.of(needs.map(need => renames.first_name(need.target))).size
+  count_paths(needs, renames) >= threshold and count_files(needs, renames) >= threshold
 }
 
 pub fn count_paths(needs: [Need], renames: Renames) -> Size {
@@ -159,8 +140,6 @@ pub fn count_files(needs: [Need], renames: Renames) -> Size {
 
   Set.of(needs.flat_map(need => renames.files_behind(need))).size
 }
-
-pub fn Renames.first_name(self, path: [u8]) -> List<u8> { @first_names.get(path) else path }
 
 pub spec fn Renames.is_behind(self, file: [u8], need: Need) -> Bool {
   if @files_used.get(need) is some(files) { files.has(file) } else { file == need.target }

@@ -41,7 +41,6 @@ spec fn sums_up(history: [Use], observed: Map<Need, Evidence>, renames: Renames)
 // It takes the training runs' commands, since no call shows that their programs were run.
 pub fn Recorder.new(commands: [Command]) -> Recorder {
   claim result.observed.is_empty() and result.history.is_empty()
-  claim result.renames.first_names.is_empty()
   claim every command in commands { result.started.has(command.path) }
 
   Recorder { started: commands.map(command => command.path) }
@@ -60,23 +59,9 @@ pub fn Recorder.record(edit self, run: Int, call: TracedCall) {
   claim @history
     == old @history + if call.outcome is :ok(_) { uses_by(call, needs.of(call)) } else { [] }
 
-  // A successful rename gives its target the first name of its source, and nothing else changes
-  // one.
-  claim every path: List<u8> {
-    if call.outcome is :ok(_) and call.request is :rename(source, target) and path == target {
-      @renames.first_name(path) == (old @renames).first_name(source)
-    } else {
-      @renames.first_name(path) == (old @renames).first_name(path)
-    }
-  }
-
   if call.outcome is :error(_) {
     @failed_calls += 1
     return
-  }
-
-  if call.request is :rename(source, target) {
-    @renames.first_names[target] = @renames.first_name(source)
   }
 
   needed = needs.of(call)

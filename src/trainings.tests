@@ -3,8 +3,8 @@
 import ./policy { Access }
 
 pub table Folder | text: Str {
-  root       | "/"
-  below      | "/d/"
+  root           | "/"
+  below          | "/d/"
 }
 
 type Name = a | b | c
