@@ -704,6 +704,70 @@ test "a run that doesn't finish gives no policy, and passes no check" with scena
   })
 }
 
+test "a run ends at the write that would pass --max-disk, and freed space is used again"
+    with scenarios {
+  tools = """
+    file /old "12"
+    program /bin/log
+      sys open, "/a", WRITE|CREATE
+      sys write, 3, "abcd", 4
+      sys unlink, "/a"
+      sys close, 3
+      sys unlink, "/old"
+      sys open, "/b", WRITE|CREATE
+      sys write, 3, "abcdef", 6
+      sys unlink, "/b"
+      sys open, "/c", WRITE|CREATE
+      sys write, 4, "x", 1
+      sys exit, 0
+    end
+    """
+  stdout = """
+    [1 /bin/log] open(/a, WRITE|CREATE) = 3
+    [1 /bin/log] write(3</a>, "abcd", 4) = 4
+    [1 /bin/log] unlink(/a) = 0
+    [1 /bin/log] close(3</a>) = 0
+    [1 /bin/log] unlink(/old) = 0
+    [1 /bin/log] open(/b, WRITE|CREATE) = 3
+    [1 /bin/log] write(3</b>, "abcdef", 6) = 6
+    [1 /bin/log] unlink(/b) = 0
+    [1 /bin/log] open(/c, WRITE|CREATE) = 4
+
+    """
+  stderr = "sysrec: run 1, \"/bin/log\", didn't finish within --max-disk\n"
+  with_tool(() => {
+    write_file("tools", tools)
+    expect sysrec("trace -m tools --max-disk 4 /bin/log")
+      == CommandResult { exit_code: 3, stdout, stderr }
+  })
+}
+
+test "each run may add up to --max-disk, and one that doesn't finish gives no policy or verdict"
+    with scenarios {
+  action = each("learn", "check -p policy")
+  tools = """
+    program /log
+      sys open, "/new", WRITE|CREATE
+      sys write, 3, 0, 5
+      sys exit, 0
+    end
+    """
+  with_tool(() => {
+    write_file("policy", learn_on(tools, "/log '/cat src/a'").stdout)
+    expect sysrec("{action} -m tools --max-disk 5 /log /log").exit_code == 0
+    expect sysrec("{action} -m tools --max-disk {Int.max_value()} /log").exit_code == 0
+    expect sysrec("{action} -m tools --max-disk -1 /log").exit_code == 2
+    for limit in [0, 4] {
+      expect sysrec("{action} -m tools --max-disk {limit} '/cat src/a' /log /log")
+        == CommandResult {
+          exit_code: 3,
+          stdout: "# run 1, \"/cat src/a\", exited with 0\n",
+          stderr: "sysrec: run 2, \"/log\", didn't finish within --max-disk\n",
+        }
+    }
+  })
+}
+
 // It reads the secret, and leaves behind a child that never ends.
 const lingering_thief = """
   program /thief
