@@ -1,10 +1,11 @@
 import ./calls
+import ./kernel { Limits }
 import ./programs { machine_with, main_command }
 import ./recorder { Recorder }
 
 fn each_call(source: Str, visit: fn(TracedCall)) {
   more = `file /d/a "1"; file /d/b "2"; file /d/* "3"; server 1.2.3.4:5 ""`
-  _ = tracer.run(machine_with(source, more), main_command(), none, traced => {
+  _ = tracer.run(machine_with(source, more), main_command(), Limits {}, traced => {
     if traced is :call(call) { visit(call) }
   })
 }

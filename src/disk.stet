@@ -6,13 +6,27 @@ import ./calls { Errno, Flags }
 // once the run has made it or emptied it.
 pub type File { bytes: List<u8> = [], holders: Size = 1, is_own: Bool = true }
 
+// How many bytes a run may add to the files' total size.
+pub type Growth = Int where it >= 0, "can't be negative"
+
 pub type Disk {
   folders: Map<List<u8>, Set<List<u8>>>,  // The names in each folder, by its path.
   file_ids: Map<List<u8>, Id<File>> = Map(),
   files: IdMap<File> = IdMap(),
+  size: Size = 0,
+  max_size: i128? = none,  // There's none until a run starts.
 }
+  // The size is that of all the files, with a name or not, and it never passes the limit.
+  claim @size == @files.values.sum(file => file.bytes.size)
+  claim if @max_size is some(limit) { @size <= limit }
 
 pub fn Disk.new() -> Disk { Disk { folders: Map.of_pairs([(copy "/".bytes, Set())]) } }
+
+pub fn Disk.limit_growth(edit self, growth: Growth) {
+  claim @size == old @size and @max_size is some(limit) and limit == @size + growth
+
+  @max_size = i128(@size) + growth
+}
 
 // Returns a path's folder and its last name.
 fn split(path: [u8]) -> ([u8], [u8]) {
@@ -47,6 +61,7 @@ pub fn Disk.open(edit self, path: [u8], flags: Flags) -> Id<File> {
   edit file = @files.at(id)
   file.holders += 1
   if flags.has(:truncate) {
+    @size -= file.bytes.size
     file.bytes = []
     file.is_own = true
   }
@@ -56,7 +71,10 @@ pub fn Disk.open(edit self, path: [u8], flags: Flags) -> Id<File> {
 
 pub fn Disk.release(edit self, id: Id<File>) {
   @files.at(id).holders -= 1
-  if @files.at(id).holders == 0 { _ = @files.remove(id) }
+  if @files.at(id).holders == 0 {
+    @size -= @contents(id).size
+    _ = @files.remove(id)
+  }
 }
 
 // If `offset` is past the end, the gap is filled with zeros.
@@ -66,7 +84,11 @@ pub fn Disk.write(edit self, id: Id<File>, offset: Size, bytes: [u8]) {
   if end > calls.max_result { fail Errno.too_long }  // stat couldn't report such a size.
 
   edit file = @files.at(id)
-  if end > file.bytes.size { file.bytes.grow_to(end, 0) }
+  if end > file.bytes.size {
+    @size += end - file.bytes.size
+    file.bytes.grow_to(end, 0)
+  }
+
   file.bytes[offset..end].copy_from(bytes)
 }
 

@@ -3,6 +3,7 @@
 import ./assembler { Image }
 import ./calls { Errno, Handle, Outcome, Request, max_handles }
 import ./cpu { Cpu, Fault, memory_size, stack_pointer }
+import ./disk { Growth }
 import ./machine { Machine }
 import ./names
 import ./streams { StreamId, Streams }
@@ -10,6 +11,8 @@ import ./streams { StreamId, Streams }
 const max_processes = 1024
 const steps_per_turn = 10_000
 const crash_exit_code = 255
+
+pub const default_max_disk = 268_435_456
 
 pub type Pid = Int where 0 <= it <= calls.max_result
 pub const first_pid: Pid = 1
@@ -31,7 +34,10 @@ pub fn Command.parse(line: [u8]) -> Command {
 // rename's source was the run's own file, since no result shows whether an open made its file.
 pub type Event = call(Request, Outcome, moves_own_file: Bool) | crash(Fault, address: u32)
 
-pub type Unfinished = not_started(Errno) | deadlocked | out_of_steps
+// A run that would pass one of these can't finish.
+pub data Limits { max_steps: Size? = none, max_disk: Growth = default_max_disk }
+
+pub type Unfinished = not_started(Errno) | deadlocked | out_of_steps | out_of_disk
 
 type Slot { stream: StreamId, closes_on_exec: Bool = false }
 
@@ -63,10 +69,11 @@ type TurnEnd = paused | stalled | exited(u8)
 pub fn run<E>(
   machine: Machine,
   command: Command,
-  max_steps: Size?,
+  limits: Limits,
   observe: fn(Pid, Event, [u8]) fails E,
 ) -> u8 fails E | Unfinished uses nothing {
-  var kernel = Kernel { streams: Streams(machine), steps_left: max_steps }
+  var kernel = Kernel { streams: Streams(machine), steps_left: limits.max_steps }
+  kernel.streams.machine.disk.limit_growth(limits.max_disk)
   kernel.start(command) catch errno { fail Unfinished.not_started(errno) }
 
   var first_exit_code: u8? = none, stalled_turns = 0

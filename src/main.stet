@@ -3,8 +3,9 @@ import cli
 import io
 import system
 import ./audit { Audit }
+import ./disk { Growth }
 import ./draft { Threshold }
-import ./kernel { Command, Unfinished }
+import ./kernel { Command, Limits, Unfinished }
 import ./machine { Machine }
 import ./policy { Rule }
 import ./policy_text
@@ -26,6 +27,8 @@ type Action =
 data Runs {
   machines: MachineFiles,  // a file that describes the machine. Later ones add to earlier ones
   max_steps: Size?,        // give up on a run after N instructions
+  // give up on a run whose files would grow by over N bytes
+  max_disk: Growth = kernel.default_max_disk,
   commands: CommandLines,  // a program and its argument, in quotes. Each is a run on a new machine
 }
 
@@ -136,7 +139,7 @@ fn trace_runs(runs: Runs, visit: fn(Int, Traced)) {
     exit_code = tracer.run(
       machine,
       Command.parse(line),
-      runs.max_steps,
+      Limits { max_steps: runs.max_steps, max_disk: runs.max_disk },
       traced => visit(index + 1, traced),
     ) catch why {
       fail Failure.unfinished_run("{title} {explain(why)}")
@@ -154,6 +157,7 @@ fn explain(why: Unfinished) -> Text {
     :not_started(errno) => "couldn't start: {errno.name.upper_ascii()}"
     :deadlocked => "can't finish, since every process is waiting"
     :out_of_steps => "didn't finish within --max-steps"
+    :out_of_disk => "didn't finish within --max-disk"
   }
 }
 

@@ -1,3 +1,4 @@
+import ./kernel { Limits }
 import ./programs { machine_with, main_command }
 import ./samples
 import ./trainings { File, all_files }
@@ -8,9 +9,14 @@ fn learned(source: Str) -> Text { recorded([source]).policy(3) }
 fn recorded(sources: [Text], files: Str = "") -> Recorder {
   var recorder = Recorder([main_command()])
   for index, source in sources {
-    _ = tracer.run(machine_with(source, files), main_command(), 10_000, traced => {
-      if traced is :call(call) { recorder.record(index + 1, call) }
-    })
+    _ = tracer.run(
+      machine_with(source, files),
+      main_command(),
+      Limits { max_steps: 10_000 },
+      traced => {
+        if traced is :call(call) { recorder.record(index + 1, call) }
+      },
+    )
   }
 
   recorder

@@ -1,9 +1,15 @@
+import ./kernel { Limits }
 import ./programs { machine_with, main_command }
 
 // Each of these programs ends by running into its data, and crashing.
 fn trace_of(source: Str) -> List<Text> {
   var lines = List<Text>()
-  _ = tracer.run(machine_with(source), main_command(), 1000, traced => lines.push(line(traced)))
+  _ = tracer.run(
+    machine_with(source),
+    main_command(),
+    Limits { max_steps: 1000 },
+    traced => lines.push(line(traced)),
+  )
   lines
 }
 

@@ -2,7 +2,7 @@
 // caller's memory, and works out from those what each handle leads to.
 import ./calls { Handle, Outcome, Request, max_handles }
 import ./cpu { Fault }
-import ./kernel { Command, Event, Pid, Unfinished }
+import ./kernel { Command, Event, Limits, Pid, Unfinished }
 import ./machine { Machine }
 
 // A file keeps the path that it was opened by.
@@ -39,7 +39,7 @@ type Tracer {
 }
 
 // Runs a command as `kernel.run` does, and passes each call to `visit` with its handle explained.
-pub fn run<E>(machine: Machine, command: Command, max_steps: Size?, visit: fn(Traced) fails E) -> u8
+pub fn run<E>(machine: Machine, command: Command, limits: Limits, visit: fn(Traced) fails E) -> u8
     fails E | Unfinished uses nothing {
   var first = Process { program: command.path }
   for handle in 0..kernel.console_handles {
@@ -47,7 +47,7 @@ pub fn run<E>(machine: Machine, command: Command, max_steps: Size?, visit: fn(Tr
   }
 
   var tracer = Tracer { processes: Map.of_pairs([(kernel.first_pid, first)]) }
-  kernel.run(machine, command, max_steps, (pid, event, memory) => {
+  kernel.run(machine, command, limits, (pid, event, memory) => {
     visit(tracer.explain(pid, event, memory))
     tracer.follow(pid, event, memory)
   })
