@@ -9,6 +9,9 @@ pub type File { bytes: List<u8> = [], holders: Size = 1, is_own: Bool = true }
 // How many bytes a run may add to the files' total size.
 pub type Growth = Int where it >= 0, "can't be negative"
 
+// A write would have passed the limit. That ends the run, so it isn't an error that a program sees.
+pub data Full {}
+
 pub type Disk {
   folders: Map<List<u8>, Set<List<u8>>>,  // The names in each folder, by its path.
   file_ids: Map<List<u8>, Id<File>> = Map(),
@@ -79,16 +82,23 @@ pub fn Disk.release(edit self, id: Id<File>) {
 
 // If `offset` is past the end, the gap is filled with zeros.
 pub fn Disk.write(edit self, id: Id<File>, offset: Size, bytes: [u8]) {
+  // It's refused for lack of room only if it would pass the limit, and then nothing is written.
+  claim if fails Full {
+    @max_size is some(limit) and @size - @contents(id).size + offset + bytes.size > limit
+  }
+
+  claim if fails { identical(self, old self) }
+
   if bytes.is_empty() { return }
   end = offset + bytes.size
   if end > calls.max_result { fail Errno.too_long }  // stat couldn't report such a size.
 
-  edit file = @files.at(id)
-  if end > file.bytes.size {
-    @size += end - file.bytes.size
-    file.bytes.grow_to(end, 0)
-  }
+  growth = max(end - @contents(id).size, 0)
+  if @max_size is some(limit) and @size + growth > limit { fail Full {} }
 
+  @size += growth
+  edit file = @files.at(id)
+  file.bytes.grow_to(end, 0)
   file.bytes[offset..end].copy_from(bytes)
 }
 
@@ -140,7 +150,7 @@ pub fn Disk.install_file(edit self, path: [u8], bytes: [u8]) {
 
   @install_folder(split(path).0)
   id = @open(path, Flags { bits: calls.Flag.create.bit | calls.Flag.truncate.bit })
-  @write(id, 0, bytes)
+  @write(id, 0, bytes) catch Full(_) { panic("a disk has no limit until a run starts") }
   @files.at(id).is_own = false
   @release(id)
 }

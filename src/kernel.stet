@@ -158,7 +158,7 @@ fn Kernel.attempt<E>(
   edit process: Process,
   take request: Request,
   observe: fn(Pid, Event, [u8]) fails E,
-) -> Bool fails E {
+) -> Bool fails E | Unfinished {
   // Every path that's acted on or reported is resolved, however the program spelled it.
   proved require request.has_valid_paths()
 
@@ -180,7 +180,13 @@ fn Kernel.attempt<E>(
 fn Kernel.outcome(edit self, edit process: Process, request: Request) -> Outcome? {
   proved require request.has_valid_paths()
 
-  value = @serve(edit process, request) catch errno { return :error(errno) }
+  value = @serve(edit process, request) catch failure {
+    match failure {
+      Errno(errno) => return :error(errno)
+      disk.Full(_) => fail Unfinished.out_of_disk
+    }
+  }
+
   :ok(try value)
 }
 
