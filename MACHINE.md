@@ -27,7 +27,7 @@ A process has 64 KiB of little-endian memory and sixteen 32-bit registers, `r0` 
 
 The first process starts in `/`, with handles 0, 1 and 2 on the console, which has no input and whose output shows only in the trace. Processes take turns in a fixed order, and a run lasts until they've all ended. A bad instruction, a bad address or a division by zero ends its process with the code 255.
 
-The machine has room for 1,024 processes with 64 handles each, and for paths and arguments of 4,095 bytes. It has no links and no owners. Its disk is in memory, and is thrown away after each run.
+The machine has room for 1,024 processes with 64 handles each, and for paths and arguments of 4,095 bytes. It has no links and no owners. Its disk is in memory, and is thrown away after each run. A write that would pass `--max-disk` doesn't return an error, but ends the whole run.
 
 ## Instructions
 

@@ -1,12 +1,8 @@
 # Notes
 
 ## Open questions about the spec
-- **A tool reads three files, and replaces each by renaming the same temporary path over it. Does reading widen?** No, for now. Paths count as one if the last files that were renamed to them, in any run, began at the same path. That can depend on the order of the runs, but it only ever keeps a folder from widening. The alternative is to count just the files that were used, which would widen reading here, in any order.
-- **A tool saves three files by renaming `a.tmp` to `a`, and so on, and reads nothing. May it read the whole folder?** Yes, for now, and delete in it too, since a rename needs `read` and `delete` on its source. So `check` passes a later run that reads a secret there. The alternative is not to count renames toward a folder's `read`, and then a save by a new temporary name would be refused.
-- **A tool opens three files that exist with READ, WRITE and CREATE, and only reads them. May it create files in that folder?** Yes, for now, though it can't write to them. Rule 1 asks for `create` on those three, so it outranks rule 2 here. The alternative is to count only files that were really made toward the folder.
-- **A tool opens a file and renames it to a path that it may write but not read. May it read what's then written there, through the old handle?** Yes, for now, since a handle keeps the path that it was opened by. The alternative is to take rule 5 to mean the path that the file has at each call.
-- **Should the simulated disk have a size?** It has none, for now, so a program can use up real memory: about 1 GB in 100,000 instructions. The alternative is a limit, beyond which a write fails.
-- **Should a run be able to start with a program that has a space in its path?** It can't, for now, since the first space begins the argument. Another program can `exec` it. The alternative is to accept `%20` there, as a policy does.
+- **A tool makes three temporary files with READ, WRITE and CREATE, and only writes them. May it read the whole folder?** Yes, for now, since they were opened for reading. The alternative is not to count a run's own files toward a folder's `read`, and then a save by a new temporary name would be refused.
+- **Is running a program reading it, for rule 9?** No, for now. It needs only `exec`, or nothing if a run starts with it, though the program can then look at its own image in memory. The alternative is to ask for `read` as well.
 
 ## Rules that must always hold
 1. Every call that succeeded in my training runs is allowed by the policy.
@@ -16,10 +12,20 @@
 5. A call through a handle is charged to the file that the handle really leads to, however it was duplicated or inherited.
 6. The policy that I read is the one that's checked: no file name or spelling of a path can slip in a rule or get around one, and the decision tree allows just what the rules do.
 7. A simulated program can't touch my real files or network.
+8. A whole folder may be read only if enough different files in it were opened for reading.
+9. Whatever it renames, a run that reads what a file held at the start passes `check` only if the policy allows reading that file's first path.
+10. The order of my training runs never changes the rules, apart from their comments.
+
+## Questions that the owner has settled
+- Opening existing files with CREATE needs `create`, and counts toward their folder's, since the tool would make them on a new desktop.
+- A handle keeps the path that it was opened by, even if its file is then renamed or deleted. That's the file that rule 5 means.
+- A run can't start with a program that has a space in its path.
 
 ## Other rules
 - An open for both reading and writing needs only `read`, and each write through its handle needs `write`. An open that truncates, or that's for writing alone, needs `write` at once.
-- Three files are enough for a folder, unless `--widen-at` says otherwise. They're counted over all the training runs, and separately for each kind of access. A file is known by the first path that it had, so renaming it doesn't make it count again, and a file that later takes its path isn't credited with its uses.
+- A folder takes three different paths and three different files, unless `--widen-at` says otherwise. They're counted over all the training runs, and separately for each kind of access. A file is known by the first path that it had, so renaming it doesn't make it count again, and a file that later takes its path isn't credited with its uses. Outputs that all begin at one temporary name count as one.
+- A file stays a run's own through renames, and that doesn't pass to another file that takes its path, or to the next run. Opening an existing file with CREATE doesn't make it the run's own.
+- Renaming a run's own file doesn't count as reading it. Renaming any other file protects the source from changes, as a file that was read. It counts toward the folder's `read` neither as a path nor as a file, but it's among that rule's evidence if the folder earns it anyway.
 - A folder's rule doesn't take in its subfolders. Each has to earn its own.
 - `exec` never widens. Programs are listed one by one, since their folder is likely to hold a shell.
 - `write`, `create` or `delete` widens only if each file in the folder that was read, run or passed to `stat` was also changed in that way. This holds over all the training runs together, in any order.
@@ -30,6 +36,5 @@
 - If a run can't start or finish, `check` tries no later runs and exits with 3. If it has found a refusal by then, it still prints its report on the calls so far.
 - `check` lists a call that the policy doesn't allow but that failed anyway under `failed:`, and it doesn't affect the exit code. So a training run always passes its own policy.
 - A call that can't be decoded, or a read or write on a handle that isn't open, is listed there as `call invalid`, which no rule can allow.
-- A handle keeps the path that it was opened by, even if its file is then renamed or deleted.
-- An open with CREATE needs `create` even if the file is already there.
+- A write that would make a file too long for `stat` to report fails with TOO_LONG, whatever `--max-disk` is, and the run goes on.
 - A rule that no call could match, such as one for `/a/../b` or for a path of over 4,095 bytes, is an error in a policy.

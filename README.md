@@ -11,7 +11,7 @@ A system call policy recorder. It runs a program on an invented machine, decodes
     tmp/main tree -p tmp/policy
     tmp/main check -p tmp/policy -m examples/desktop.machine -m examples/update.machine "/bin/make /work/app"
 
-Each quoted command is one run, on a new copy of the machine. `trace` prints every call, and `learn` prints each rule with its evidence:
+Each quoted command is one run, on a new copy of the machine. Its first space begins the argument, so a run can't start with a program that has a space in its path. `trace` prints every call, and `learn` prints each rule with its evidence:
 
     read /usr/include/*                       # 12 calls in 2 runs
       # run 1: [2 /bin/cpp] open(/usr/include/stdio.h, READ) = 7
@@ -28,7 +28,11 @@ Each quoted command is one run, on a new copy of the machine. `trace` prints eve
 
 `[3 /bin/cc]` is the process, and `from 1:3` means that its handle is a copy of the one that process 1 opened as 3.
 
-`--widen-at N` sets how many different files earn a rule for their folder, which is 3 by default. `--max-steps N` gives up on a run that may never end. The exit code is 1 if `check` would have refused a call that succeeded, 2 for a bad option or file, and 3 if a run couldn't start or finish. If output is lost, as on a full disk, 101 takes the place of 0.
+`--widen-at N` sets how many different files earn a rule for their folder, which is 3 by default. `--max-steps N` gives up on a run that may never end.
+
+`--max-disk N` gives up on a run whose files would total over N bytes more than when it started, and is 268435456 by default. The write that would pass it isn't made, traced or counted. A deleted file counts while it's open, zeros that fill a gap count too, and space that's freed can be used again. This bounds only the files' contents, and not the memory that names, pipes, processes or the recorded calls take.
+
+The exit code is 1 if `check` would have refused a call that succeeded, 2 for a bad option or file, and 3 if a run couldn't start or finish. If output is lost, as on a full disk, 101 takes the place of 0.
 
 ## Policies
 
@@ -45,11 +49,11 @@ A policy is text that you can edit, with a rule on each line and comments after 
 | `connect 10.0.0.7:443` | connecting there, and using the connection |
 | `call NAME` | `exit`, `fork`, `wait`, `close`, `dup`, `dup2` or `pipe` |
 
-A rename needs `read` and `delete` on its source, and `write` and `create` on its target. `/folder/*` covers what's directly in a folder. Any unusual byte in a path is written as `%XX`, so a file that's named `*` is `%2A`.
+A rename needs `read` and `delete` on its source, and `write` and `create` on its target. It needs no `read` if the file is the run's own, which means that one of the run's processes made it or emptied it with TRUNCATE. `/folder/*` covers what's directly in a folder. Any unusual byte in a path is written as `%XX`, so a file that's named `*` is `%2A`.
 
 ## What's proved and what's tested
 
-The proofs run from a traced call to the printed policy, and from a policy's text to `check`'s exit code. They take the tracer's word for which file a call used, and they're about runs that don't crash the command itself.
+The proofs run from a traced call to the printed policy, and from a policy's text to `check`'s exit code. They take the tracer's word for which file a call used and whether it was the run's own, and they're about runs that don't crash the command itself.
 
 ### Proved
 - **Paths.** Resolving a path gives the place that it names, and no place has two spellings. Every path in a decoded call is resolved and within the limit on length, and a machine file can't add a longer one.
@@ -57,10 +61,11 @@ The proofs run from a traced call to the printed policy, and from a policy's tex
 - **Learning.** For the calls that were recorded, and the rules that are read back from the printed policy:
   - Every call that succeeded is allowed. Each rule has one behind it, of the same kind, and a failed call earns nothing.
   - A path that was read, run or passed to `stat` can be written, created or deleted only if that was seen too, even under a rule for its folder. That includes the program that a run starts with.
-  - A folder gets a rule only for `stat`, `read`, `write`, `create` or `delete`, and only when enough different files in it were used in that way. A file that was traced through renames counts once.
+  - A folder gets a rule only for `stat`, `read`, `write`, `create` or `delete`, and only when enough different files in it were used in that way, at enough different paths. A file that was traced through renames counts once. For `read`, a use counts only if it opened the file for reading or read it, so a rename never does.
 - **Printing.** The policy's text has the drafted rules and no others, whatever is in a name or in the evidence. Names and calls are shown in printable ASCII. All else that `learn` prints is comments, and it prints no policy if a run doesn't finish.
 - **Reading.** If a policy is accepted, its rules are just those that its lines spell. None of them allows a call that couldn't be decoded.
 - **Checking.** The decision tree allows just what the rules do. A lookup in it always ends, can't crash and allocates nothing. `check` counts a call as refused just when it succeeded and no rule allows something that it needs, and a finished check exits with 0 just when there's no such call. It gives no verdict unless every run finishes, but once a call is refused, it prints its report however the runs end.
+- **The disk.** Once it's given a limit, the total size of its files never passes that, including the deleted ones that it still holds. A write is refused for lack of room only if it would pass the limit, and then the disk is unchanged.
 - No program can crash the processor or the decoding of a call.
 
 The compiler checks that a simulated run reaches nothing outside itself, and the command's limits let it read only the files that you name.
@@ -68,10 +73,12 @@ The compiler checks that a simulated run reaches nothing outside itself, and the
 ### Only tested
 - Taking the right bytes and flags from a program's memory, and resolving its paths from the right working folder.
 - Following handles through `dup`, `fork` and `exec`, against the bytes that generated programs really read and the files that really grow.
-- Following each file through its renames, against a plain model.
+- Following each file through its renames, and knowing which are the run's own, against a plain model.
+- That a run which reads what a file held at the start needs `read` on its first path, against the bytes that generated programs really read.
+- That each run gets its limit from `--max-disk` and ends at a refused write, and when a deleted file's space is freed. Generated runs have to end at the same call as a plain model.
 - That the kernel changes a file only for a call that needs that kind of change.
 - That the command passes every call to the recorder or the check, along with the starting programs and the policy file's rules.
-- That a folder does widen when it should. For generated sets of runs, the printed policy has to allow just the uses of files that a plain model does.
+- That a folder does widen when it should, and that the order of the runs doesn't change the rules. For generated sets of runs, the printed policy has to allow just the uses of files that a plain model does, and stay the same when the runs are reversed.
 - Which rules are errors because no call could match them, and that `learn` never prints one. Generated programs have to pass their own policy, and fail it if any one rule is dropped.
 - The evidence's counts and examples, the text of `check`'s report, and what `trace` and `tree` print.
 - The assembler, the processor's results and the rest of the kernel.

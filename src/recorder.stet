@@ -117,7 +117,7 @@ fn Recorder.rules(self, threshold: Threshold) -> List<(Rule, List<Need>)> {
   rules
 }
 
-// Rules 1 to 4 of NOTES.md, for the calls that were recorded.
+// Rules 1 to 4 and 8 of NOTES.md, for the calls that were recorded.
 pub spec fn Recorder.justifies(self, rules: [Rule], threshold: Int) -> Bool {
   allows_all(rules, @history)
     and protects_inputs(rules, @history, @started)

@@ -1,5 +1,5 @@
-// Follows handles through a run. Like a real tracer, it sees only each call, its result and the
-// caller's memory, and works out from those what each handle leads to.
+// Follows handles through a run. Like a real tracer, it works out what each handle leads to from
+// only each call, its result and the caller's memory.
 import ./calls { Handle, Outcome, Request, max_handles }
 import ./cpu { Fault }
 import ./kernel { Command, Event, Limits, Pid, Unfinished }
