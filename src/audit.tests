@@ -180,7 +180,8 @@ table Secret | path: Str | first_byte: u8 {
 
 table Opening | flags: Str {
   writing     | "WRITE"
-  creating    | "READ|WRITE|CREATE"
+  creating    | "WRITE|CREATE"
+  reading     | "READ|WRITE|CREATE"
   emptying    | "READ|WRITE|TRUNCATE"
   failing     | "WRITE|CREATE|EXCLUSIVE|TRUNCATE"
 }
