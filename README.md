@@ -49,7 +49,7 @@ A policy is text that you can edit, with a rule on each line and comments after 
 | `connect 10.0.0.7:443` | connecting there, and using the connection |
 | `call NAME` | `exit`, `fork`, `wait`, `close`, `dup`, `dup2` or `pipe` |
 
-A rename needs `read` and `delete` on its source, and `write` and `create` on its target. It needs no `read` if the file is the run's own, which means that one of the run's processes made it or emptied it with TRUNCATE. `/folder/*` covers what's directly in a folder. Any unusual byte in a path is written as `%XX`, so a file that's named `*` is `%2A`.
+A rename needs `read` and `delete` on its source, and `write` and `create` on its target. It needs no `read` if the file is the run's own, which means that one of the run's processes made it or emptied it with TRUNCATE. `/folder/*` covers what's directly in a folder, and `/folder/**` every path below it at any depth, but not the folder itself. Any unusual byte in a path is written as `%XX`, so a file that's named `*` is `%2A`.
 
 ## What's proved and what's tested
 

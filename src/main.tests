@@ -836,3 +836,55 @@ test "a tool whose name isn't UTF-8 may not overwrite its program either" with s
     expect learned.stdout.contains("\nwrite /opt/tool/a.log ") and not learned.stdout.contains("*")
   })
 }
+
+test "check allows all that's below a tree, for that kind of access alone" with scenarios {
+  tools = """
+    file /deps/top "x"
+    file /deps/new/lib/deep/f "x"
+    file /deps2/x "x"
+    file /etc/conf "x"
+    program /bin/t
+      sys open, "/deps/top", READ
+      sys open, "/deps/new/lib/deep/f", READ
+      sys list, "/deps/new", 0, 4096, 64
+      sys list, "/deps", 0, 4096, 64
+      sys open, "/deps2/x", READ
+      sys open, "/deps/new/../../etc/conf", READ
+      sys open, "/deps/top", WRITE
+      sys exit, 0
+    end
+    """
+  stdout = """
+    # run 1, "/bin/t", exited with 0
+    # 4 of 8 calls would have been refused.
+
+    refused: list /deps                       # 1 call in 1 run
+      # run 1: [1 /bin/t] list(/deps, 0, "top", 64) = 3
+    refused: read /deps2/x                    # 1 call in 1 run
+      # run 1: [1 /bin/t] open(/deps2/x, READ) = 5
+    refused: read /etc/conf                   # 1 call in 1 run
+      # run 1: [1 /bin/t] open(/etc/conf, READ) = 6
+    refused: write /deps/top                  # 1 call in 1 run
+      # run 1: [1 /bin/t] open(/deps/top, WRITE) = 7
+
+    """
+  with_tool(() => {
+    write_file("tools", tools)
+    write_file("policy", "call exit\nlist /deps/**\nread /deps/**\n")
+    expect sysrec("check -p policy -m tools /bin/t") == CommandResult { exit_code: 1, stdout }
+  })
+}
+
+test "tree marks a whole tree after a node's other marks" with scenarios {
+  stdout = """
+    stat /  [allow all below]
+    read /deps/  [allow any name]  [allow all below]
+    └─ a/x  [allow]
+    write /%2A%2A  [allow]
+
+    """
+  with_tool(() => {
+    write_file("policy", "read /deps/**\nread /deps/*\nread /deps/a/x\nstat /**\nwrite /%2A%2A\n")
+    expect run_command("tree -p policy") == CommandResult { stdout }
+  })
+}

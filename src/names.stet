@@ -99,6 +99,11 @@ pub fn folder_of(path: [u8]) -> [u8]? {
   if end < path.size { path[..end] } else { none }
 }
 
+// Whether a path is inside a folder, at any depth. The folder is given with its final slash.
+pub fn is_below(path: [u8], folder: [u8]) -> Bool {
+  folder.last() == '/' and path.size > folder.size and path.starts_with(folder)
+}
+
 const plain_bytes = ascii_set_where(c => c.is_letter() or c.is_digit() or "/._-+=@:~".has(c))
 
 // Writes a name as one word, with %XX for any unusual byte. So a name can't pass for a wildcard, a

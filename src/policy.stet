@@ -22,17 +22,18 @@ pub table Access | widens: Bool {
 // a call, "pipe" or "console".
 pub data Need { access: Access, target: List<u8> }
 
-// A rule is for one target, or for all that's directly in a folder.
-pub type Scope = exact | folder
+// A rule is for one target, for all that's directly in a folder, or for all that's below a folder
+// at any depth.
+pub type Scope = exact | folder | tree
 
-// A folder's target ends in a slash.
+// The target of a folder or a tree ends in a slash.
 pub data Rule { access: Access, target: List<u8>, scope: Scope }
 
 pub fn Need.exact_rule(self) -> Rule { Rule { access: @access, target: @target, scope: :exact } }
 
 pub fn Rule.covers(self, need: Need) -> Bool {
-  // The other claims all rest on this. A rule covers one kind of access, and either its own target
-  // or one more name after its folder.
+  // The other claims all rest on this. A rule covers one kind of access, and either its own target,
+  // one more name after its folder, or for a tree anything more after its folder.
   claim result
     == (@access == need.access and match @scope {
       :exact => need.target == @target
@@ -40,11 +41,15 @@ pub fn Rule.covers(self, need: Need) -> Bool {
         and need.target.strip_prefix(@target) is some(name)
         and not name.is_empty()
         and not name.has('/')
+      :tree => @target.last() == '/'
+        and need.target.strip_prefix(@target) is some(rest)
+        and not rest.is_empty()
     })
 
   @access == need.access and match @scope {
     :exact => need.target == @target
     :folder => names.folder_of(need.target) == @target[..]
+    :tree => names.is_below(need.target, @target)
   }
 }
 

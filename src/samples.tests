@@ -11,6 +11,10 @@ pub fn folder(access: Access, target: Str) -> Rule {
   Rule { access, target: target.bytes, scope: :folder }
 }
 
+pub fn all_below(access: Access, target: Str) -> Rule {
+  Rule { access, target: target.bytes, scope: :tree }
+}
+
 // There are few of these, so that generated needs often share a folder or the start of a name.
 pub table Use | access: Access {
   reading     | :read

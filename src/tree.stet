@@ -15,6 +15,7 @@ type Node {
   children_end: u32,
   allows_exact: Bool,
   allows_folder: Bool,
+  allows_tree: Bool,
 }
 
 pub type Tree {
@@ -152,6 +153,7 @@ fn Builder.add_node(edit self, sorted: [Rule], pending: Pending) {
     children_end: u32(@branch_bytes.size),
     allows_exact: ending_here.any(rule => rule.scope is :exact),
     allows_folder: ending_here.any(rule => rule.scope is :folder),
+    allows_tree: ending_here.any(rule => rule.scope is :tree),
   }
 
   prove every index, rule in sorted { here.is_all_of(rule) == (pending.start <= index < first) }
@@ -194,6 +196,7 @@ pub fn Tree.allows(self, need: Need) -> Bool {
     depth += label.size
     if depth == need.target.size { return node.allows_exact }
     if node.allows_folder and names.folder_of(need.target)?.size == depth { return true }
+    if node.allows_tree and need.target[..depth].last() == '/' { return true }
 
     branches = @branch_bytes[node.children_start..node.children_end]
     branch = branches.find(need.target[depth]) else return false
@@ -208,7 +211,10 @@ pub fn Tree.drawing(self) -> Text {
   var text = ""
   for access in Access.all {
     root = @nodes[Int(access)]
-    if root.allows_exact or root.allows_folder or root.children_start < root.children_end {
+    if root.allows_exact
+        or root.allows_folder
+        or root.allows_tree
+        or root.children_start < root.children_end {
       text.add("{access.name} {names.show(@label(root))}".trim_end())
       @draw_rest(root, "", edit text)
     }
@@ -221,6 +227,7 @@ pub fn Tree.drawing(self) -> Text {
 fn Tree.draw_rest(self, node: Node, indent: Str, edit text: Text) {
   if node.allows_exact { text.add("  [allow]") }
   if node.allows_folder { text.add("  [allow any name]") }
+  if node.allows_tree { text.add("  [allow all below]") }
   text.add("\n")
 
   for index in node.children_start..node.children_end {

@@ -1,4 +1,4 @@
-import ./samples { Sample, all_samples, exact, folder, need }
+import ./samples { Sample, all_below, all_samples, exact, folder, need }
 
 test "an empty policy allows nothing" {
   expect not compile([]).allows(need(each(Access.all), each("", "/", "/a")))
@@ -8,6 +8,7 @@ test "the tree agrees with the list of rules" (chosen: List<(Sample, policy.Scop
   rules = chosen.map(((sample, scope)) => match scope {
     :exact => exact(sample.use.access, sample.place.text + sample.name.text)
     :folder => folder(sample.use.access, sample.place.text)
+    :tree => all_below(sample.use.access, sample.place.text)
   })
 
   tree = compile(rules)
