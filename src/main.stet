@@ -4,11 +4,12 @@ import io
 import system
 import ./audit { Audit }
 import ./disk { Growth }
-import ./draft { Threshold }
+import ./draft { Threshold, Widening }
 import ./kernel { Command, Limits, Unfinished }
 import ./machine { Machine }
 import ./policy { Rule }
 import ./policy_text
+import ./private_paths { PrivatePath }
 import ./recorder { Recorder }
 import ./syntax { SyntaxError }
 import ./trace_text
@@ -33,8 +34,11 @@ data Runs {
 }
 
 data Learning {
-  widen_at: Threshold = 3,  // how many different files earn a rule for their whole folder
+  widen_at: Threshold = 3,     // how many different files earn a rule for their whole folder
+  private: List<PrivatePath>,  // a path that no * or ** may cover, nor anything below it
 }
+
+fn Learning.widening(self) -> Widening { Widening { folder_at: @widen_at, private: @private } }
 
 data PolicyFile {
   policy: cli.File,  // a file with what `learn` printed
@@ -45,6 +49,7 @@ type CommandLines = List<Text> where it.size > 0
 
 Options is cli.Cli { action as "COMMAND" }
 Runs is cli.Cli { machines as "-m --machine FILE", commands as "RUN" }
+Learning is cli.Cli { private as "--private PATH" }
 PolicyFile is cli.Cli { policy as "-p --policy FILE" }
 
 // Each holds the message for the user.
@@ -67,7 +72,7 @@ fn report(exit_code: u8, message: Str) -> u8 {
 fn perform(action: Action) -> u8 {
   match action {
     :trace(runs) => print_trace(runs)
-    :learn(runs, learning) => learn(runs, learning.widen_at)
+    :learn(runs, learning) => learn(runs, learning.widening())
     :check(file, runs) => return check(file.rules(), runs)
     :tree(file) => Console.print(tree.compile(file.rules()).drawing().trim_end())
   }
@@ -79,11 +84,11 @@ fn print_trace(runs: Runs) {
   trace_runs(runs, (_, traced) => Console.print(trace_text.line(traced)))
 }
 
-fn learn(runs: Runs, threshold: Threshold) {
+fn learn(runs: Runs, widening: Widening) {
   // It prints the recorder's policy, and apart from that only comments.
   claim before Console.print(line) {
     policy_text.statements(line).is_empty()
-      or any Recorder.policy(_, used) returned text { used == threshold and text == line + "\n" }
+      or any Recorder.policy(_, used) returned text { used == widening and text == line + "\n" }
   }
 
   // If a run doesn't finish, there's no policy.
@@ -91,7 +96,7 @@ fn learn(runs: Runs, threshold: Threshold) {
 
   var recorder = Recorder(runs.lines().map(line => Command.parse(line)))
   trace_runs(runs, (run, traced) => if traced is :call(call) { recorder.record(run, call) })
-  Console.print(recorder.policy(threshold).trim_suffix("\n"))
+  Console.print(recorder.policy(widening).trim_suffix("\n"))
 }
 
 fn check(rules: [Rule], runs: Runs) -> u8 {

@@ -1,7 +1,7 @@
 // These tests run the real main, with its files and streams simulated.
 import server/scenarios { CommandResult, run_command, write_file }
 import ./calls
-import ./samples { need }
+import ./samples { exact, need }
 import ./trainings { Plans, Use, all_files, is_read_or_run, is_used }
 
 const small_machine = """
@@ -886,5 +886,93 @@ test "tree marks a whole tree after a node's other marks" with scenarios {
   with_tool(() => {
     write_file("policy", "read /deps/**\nread /deps/*\nread /deps/a/x\nstat /**\nwrite /%2A%2A\n")
     expect run_command("tree -p policy") == CommandResult { stdout }
+  })
+}
+
+test "no folder at or below a private path widens, but one with a longer name does" with scenarios {
+  tools = """
+    file /keys/old/a "x"
+    file /keys/old/b "x"
+    file /keys/old/c "x"
+    file /keys2/a "x"
+    file /keys2/b "x"
+    file /keys2/c "x"
+    program /bin/t
+      sys open, "/keys/old/a", READ
+      sys open, "/keys/old/b", READ
+      sys open, "/keys/old/c", READ
+      sys open, "/keys2/a", READ
+      sys open, "/keys2/b", READ
+      sys open, "/keys2/c", READ
+      sys exit, 0
+    end
+    """
+  stdout = """
+    # run 1, "/bin/t", exited with 0
+    # 5 rules, with a folder for 3 or more files. 0 failed calls earned nothing.
+
+    call exit                                 # 1 call in 1 run
+      # run 1: [1 /bin/t] exit(0) = 0
+
+    read /keys/old/a                          # 1 call in 1 run
+      # run 1: [1 /bin/t] open(/keys/old/a, READ) = 3
+    read /keys/old/b                          # 1 call in 1 run
+      # run 1: [1 /bin/t] open(/keys/old/b, READ) = 4
+    read /keys/old/c                          # 1 call in 1 run
+      # run 1: [1 /bin/t] open(/keys/old/c, READ) = 5
+    read /keys2/*                             # 3 calls in 1 run
+      # run 1: [1 /bin/t] open(/keys2/a, READ) = 6
+      # 3 names used: a, b, c
+
+    """
+  with_tool(() => {
+    expect learn_on(tools, "--private /k%65ys /bin/t") == CommandResult { stdout }
+  })
+}
+
+test "each private path is fenced off, and its own uses still earn their rules" with scenarios {
+  with_tool(() => {
+    private = each("/src/a", "/src/d", "/src/missing", "/src", "/")
+    learned = sysrec("learn --private /other --private {private} --private /last {training}")
+    expect policy_text.parse(learned.stdout).filter(rule => rule.access is :read)
+      == ["/src/a", "/src/b", "/src/c"].map(path => exact(:read, path))
+
+    write_file("policy", learned.stdout)
+    expect sysrec("check -p policy {training}").exit_code == 0
+    expect sysrec("check -p policy '/cat src/d'").exit_code == 1
+  })
+}
+
+test "a private path that no rule would cover changes nothing" with scenarios {
+  with_tool(() => {
+    expect sysrec(
+      "learn --private {each("/secret", "/sr", "/src/deep/a", "/%2A", "/%80")} {training}"
+    ) == sysrec("learn {training}")
+  })
+}
+
+test "a private path that a policy couldn't name exits with 2 before any run" with scenarios {
+  path = each(
+    "/etc/../etc/shadow",
+    "",
+    "etc",
+    "pipe",
+    "/etc/",
+    "//etc",
+    "/etc/*",
+    "/etc/**",
+    "/a#b",
+    "/a b",
+    " /a",
+    "/a\n",
+    "/é",
+    "/50%",
+    "/a%00",
+    "/a%2F",
+    "/" + "a".repeat(4095),
+  )
+  with_tool(() => {
+    result = sysrec("learn --private /fine --private '{path}' {training}")
+    expect result.exit_code == 2 and result.stdout == "" and result.stderr.contains("--private")
   })
 }

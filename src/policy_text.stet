@@ -110,6 +110,22 @@ fn parse_rule(words: [[u8]], line: Int) -> Rule {
   rule
 }
 
+// Reads a path that's spelled as it would be in a rule for just that path.
+pub fn parse_path(word: [u8]) -> List<u8>? {
+  claim every path: List<u8> {
+    (result == some(path))
+      == (not word.has('#')
+        and spells(["stat".bytes, word], Rule { access: :stat, target: path, scope: :exact })
+        and is_usable(Rule { access: :stat, target: path, scope: :exact }))
+  }
+
+  if word.has('#') { return none }  // In a policy, it would begin a comment.
+
+  // A rule for `stat` can only name a path.
+  rule = parse_rule(["stat".bytes, word], 1) catch SyntaxError(_) { return none }
+  if rule.scope is :exact { rule.target } else { none }
+}
+
 fn is_plain(word: [u8]) -> Bool { word.all(byte => byte is '!'..='~' and byte != '"') }
 
 // The words on a line, before any comment.

@@ -1,7 +1,7 @@
 // Collects what the training runs needed, and writes the draft policy with its evidence.
 part proofs/recorder
 
-import ./draft { Renames, Threshold }
+import ./draft { Renames, Widening }
 import ./evidence { Evidence }
 import ./kernel { Command }
 import ./names
@@ -108,21 +108,22 @@ fn note_file(
 }
 
 // Returns the policy's rules in the order that they're printed, each with the needs behind it.
-fn Recorder.rules(self, threshold: Threshold) -> List<(Rule, List<Need>)> {
-  claim @justifies(result.map(((rule, _)) => rule), threshold)
+fn Recorder.rules(self, widening: Widening) -> List<(Rule, List<Need>)> {
+  claim @justifies(result.map(((rule, _)) => rule), widening)
 
-  var rules = draft.draft(Set.of(@observed.keys()), @started, @renames, threshold).into_list()
+  var rules = draft.draft(Set.of(@observed.keys()), @started, @renames, widening).into_list()
   rules.sort_by(((rule, _)) => (Int(rule.access), rule.target[..]))
-  proof draft_is_justified(self, threshold, rules.map(((rule, _)) => rule))
+  proof draft_is_justified(self, widening, rules.map(((rule, _)) => rule))
   rules
 }
 
-// Rules 1 to 4 and 8 of NOTES.md, for the calls that were recorded.
-pub spec fn Recorder.justifies(self, rules: [Rule], threshold: Int) -> Bool {
+// Rules 1 to 4, 8 and 12 of NOTES.md, for the calls that were recorded.
+pub spec fn Recorder.justifies(self, rules: [Rule], widening: Widening) -> Bool {
   allows_all(rules, @history)
     and protects_inputs(rules, @history, @started)
-    and widens_only_with_enough_files(rules, @history, threshold)
+    and widens_only_with_enough_files(rules, @history, widening.folder_at)
     and has_a_use_for_each(rules, @history)
+    and protects_private_paths(rules, @history, widening)
 }
 
 spec fn allows_all(rules: [Rule], history: [Use]) -> Bool {
@@ -177,24 +178,33 @@ spec fn has_a_use_for_each(rules: [Rule], history: [Use]) -> Bool {
   }
 }
 
-pub fn Recorder.policy(self, threshold: Threshold) -> Text {
+// At or below a private path, only what was done to that very path is allowed.
+spec fn protects_private_paths(rules: [Rule], history: [Use], widening: Widening) -> Bool {
+  every need: Need {
+    if any private in widening.private { private.takes_in(need.target) } {
+      not is_allowed(rules, need) or any use in history { use.need == need }
+    }
+  }
+}
+
+pub fn Recorder.policy(self, widening: Widening) -> Text {
   // The text lists the drafted rules and no others, whatever is in a name or in the evidence.
-  claim lists(result, @rules(threshold).map(((rule, _)) => rule))
+  claim lists(result, @rules(widening).map(((rule, _)) => rule))
   claim result.starts_with("#") and result.ends_with("\n")
 
   // So the rules that `check` reads from it are justified too.
-  claim if policy_text.parse(result) returns parsed { @justifies(parsed, threshold) } by {
+  claim if policy_text.parse(result) returns parsed { @justifies(parsed, widening) } by {
     if policy_text.parse(result) returns parsed {
-      policy_text.has_one_reading(result, parsed, @rules(threshold).map(((rule, _)) => rule))
+      policy_text.has_one_reading(result, parsed, @rules(widening).map(((rule, _)) => rule))
     }
   }
 
-  rules = @rules(threshold)
+  rules = @rules(widening)
   spec listed = rules.map(((rule, _)) => rule)
 
-  var heading =
-    "{rules.size.with_noun("rule", "rules")}, with a folder for {threshold} or more files. "
-  heading.add("{@failed_calls.with_noun("failed call", "failed calls")} earned nothing.")
+  var heading = rules.size.with_noun("rule", "rules")
+  heading.add(", with a folder for {widening.folder_at} or more files")
+  heading.add(". {@failed_calls.with_noun("failed call", "failed calls")} earned nothing.")
   var text = policy_text.comment("", heading)
   for index, (rule, used) in rules {
     // The text so far has the earlier rules, in whole lines, so the next can't join a comment.

@@ -1,9 +1,9 @@
 import ./kernel { Limits }
 import ./programs { machine_with, main_command }
-import ./samples
+import ./samples { widen_at }
 import ./trainings { File, all_files }
 
-fn learned(source: Str) -> Text { recorded([source]).policy(3) }
+fn learned(source: Str) -> Text { recorded([source]).policy(widen_at(3)) }
 
 // Each source is one run, and `files` has more lines for its machine.
 fn recorded(sources: [Text], files: Str = "") -> Recorder {
@@ -41,21 +41,21 @@ test "one file doesn't widen its folder when others later take its names" {
     `sys stat, "a"; sys rename, "a", "b"; sys stat, "b"; sys rename, "b", "c"; sys stat, "c"`
   others = `sys rename, "x/1", "b"; sys rename, "x/2", "c"`
   files = `file /x/1 ""; file /x/2 ""`
-  expect not recorded([one_file, others], files).policy(3).contains("stat /*")
-  expect not recorded([others, one_file], files).policy(3).contains("stat /*")
-  expect not recorded(["{one_file}; {others}"], files).policy(3).contains("stat /*")
+  expect not recorded([one_file, others], files).policy(widen_at(3)).contains("stat /*")
+  expect not recorded([others, one_file], files).policy(widen_at(3)).contains("stat /*")
+  expect not recorded(["{one_file}; {others}"], files).policy(widen_at(3)).contains("stat /*")
 }
 
 test "three files still widen their folder if they're replaced after their use" {
   used = ["a", "b", "c"]
   files = used.map(name => "file /{name} \"\"; file /x/{name} \"\"").join(";")
   source = used.map(name => "sys stat, \"{name}\"; sys rename, \"x/{name}\", \"{name}\"").join(";")
-  expect recorded([source], files).policy(3).contains("stat /*")
+  expect recorded([source], files).policy(widen_at(3)).contains("stat /*")
 }
 
 test "two files that swap their names count as two" {
   source = `sys rename, "d/c", "c"; sys rename, "d/a", "d/c"; sys rename, "c", "d/a"`
-  expect recorded([source], `file /d/a ""; file /d/c ""`).policy(2).contains("write /d/*")
+  expect recorded([source], `file /d/a ""; file /d/c ""`).policy(widen_at(2)).contains("write /d/*")
 }
 
 test "three files that are renamed into a folder do widen it" {
@@ -71,9 +71,10 @@ test "a path that's only moved doesn't count toward reading its folder, but is e
   files = `file /b ""; file /c ""; file /d/1 ""; file /d/2 ""`
   three_files = `sys open, "a", READ; sys rename, "d/1", "a"; sys open, "a", READ; `
     + `sys open, "b", READ; sys rename, "c", "d/2"`
-  expect not recorded([three_files], files).policy(3).contains("read /*")
+  expect not recorded([three_files], files).policy(widen_at(3)).contains("read /*")
 
-  policy_file = recorded([three_files, `sys open, "x", READ|WRITE|CREATE`], files).policy(3)
+  policy_file =
+    recorded([three_files, `sys open, "x", READ|WRITE|CREATE`], files).policy(widen_at(3))
   expect policy_file.contains("read /*") and policy_file.contains("# 4 names used: a, b, c, x\n")
 }
 
@@ -219,7 +220,7 @@ test "a folder's rule has enough different files behind it, however they move" (
   }
 
   for threshold in 2..=3 {
-    for rule in policy_text.parse(recorder.policy(threshold)) {
+    for rule in policy_text.parse(recorder.policy(widen_at(threshold))) {
       covered = counted.filter(use => rule.covers(use.need()))
       if rule.scope is :folder {
         expect Set.of(covered.map(use => use.first)).size >= threshold
@@ -263,8 +264,8 @@ fn check_rules(runs: [Steps]) {
   all_uses = runs.flat_map(steps => uses_in(steps))
   (forward, backward) = (recorded_runs(runs), recorded_runs(runs.reversed()))
   for threshold in 2..=3 {
-    rules = policy_text.parse(forward.policy(threshold))
-    expect rules == policy_text.parse(backward.policy(threshold))
+    rules = policy_text.parse(forward.policy(widen_at(threshold)))
+    expect rules == policy_text.parse(backward.policy(widen_at(threshold)))
     expect Set.of(rules.filter(rule => rule.access is not :call))
       == model_rules(all_uses, threshold)
   }

@@ -1,4 +1,5 @@
 // Short ways to write needs and rules in tests, and small needs to generate.
+import ./draft { Threshold, Widening }
 import ./policy { Access, Need, Rule }
 
 pub fn need(access: Access, target: Str) -> Need { Need { access, target: target.bytes } }
@@ -14,6 +15,8 @@ pub fn folder(access: Access, target: Str) -> Rule {
 pub fn all_below(access: Access, target: Str) -> Rule {
   Rule { access, target: target.bytes, scope: :tree }
 }
+
+pub fn widen_at(files: Threshold) -> Widening { Widening { folder_at: files } }
 
 // There are few of these, so that generated needs often share a folder or the start of a name.
 pub table Use | access: Access {

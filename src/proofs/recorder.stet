@@ -1,18 +1,19 @@
 // Carries the drafter's claims about needs over to the recorder's history of calls.
 part of recorder
 
-proof fn draft_is_justified(recorder: Recorder, threshold: Threshold, rules: [Rule]) {
+proof fn draft_is_justified(recorder: Recorder, widening: Widening, rules: [Rule]) {
   spec observed = Set.of(recorder.observed.keys())
-  spec drafted = draft.draft(observed, recorder.started, recorder.renames, threshold)
+  spec drafted = draft.draft(observed, recorder.started, recorder.renames, widening)
 
   require Set.of(recorder.observed.keys()) returns _
-  require draft.draft(observed, recorder.started, recorder.renames, threshold) returns _
+  require draft.draft(observed, recorder.started, recorder.renames, widening) returns _
   require every rule in rules { drafted.has(rule) }
   require every rule, _ in drafted { rules.has(rule) }
 
-  claim recorder.justifies(rules, threshold)
+  claim recorder.justifies(rules, widening)
 
   history = recorder.history
+  threshold = widening.folder_at
   prove every need in observed {
     any use in history { use.need == need }
   }

@@ -1,0 +1,17 @@
+import ./samples { all_below, folder }
+
+fn is_exposed(path: Str, rule: Rule) -> Bool {
+  PrivatePath { path: path.bytes }.is_exposed_by(rule)
+}
+
+test "a folder's rule exposes what's directly in it, the folder itself and those above it" {
+  rule = folder(:read, "/home/ann/")
+  expect is_exposed(each("/home/ann/key", "/home/ann", "/home", "/"), rule)
+  expect not is_exposed(each("/home/ann/.ssh/key", "/home/an", "/home/anna", "/ann"), rule)
+}
+
+test "a tree exposes deeper paths too" {
+  rule = all_below(:list, "/home/ann/")
+  expect is_exposed(each("/home/ann/.ssh/key", "/home/ann/key", "/home/ann", "/home", "/"), rule)
+  expect not is_exposed(each("/home/an", "/home/anna", "/home/bob/key"), rule)
+}
