@@ -2,12 +2,17 @@
 import ./names
 import ./policy { Need, Rule }
 import ./private_paths { PrivatePath }
+import ./whole_trees
 
-// How many different files it takes to earn a rule for their folder.
+// How many different files or subfolders it takes to earn a wider rule.
 pub type Threshold = Int where it >= 2, "has to be at least 2"
 
 // When a rule may cover more than was used.
-pub data Widening { folder_at: Threshold, private: List<PrivatePath> = [] }
+pub data Widening {
+  folder_at: Threshold,
+  tree_at: Threshold? = none,  // Without it, no tree is learned.
+  private: List<PrivatePath> = [],
+}
 
 pub fn Widening.would_expose(self, rule: Rule) -> Bool {
   @private.any(private => private.is_exposed_by(rule))
@@ -57,7 +62,7 @@ pub fn draft(
   claim every rule, _ in result { rule.scope is :exact or not widening.would_expose(rule) }
 
   // A file that was read can be changed only in the ways that it was seen to be, even by a rule for
-  // its folder.
+  // its folder or a tree.
   claim every seen in observed {
     every rule, _ in result {
       if seen.access is :read | :stat | :exec and rule.access is :write | :create | :delete {
@@ -87,7 +92,9 @@ pub fn draft(
     }
   }
 
+  trees = whole_trees.earned(observed, too_wide, renames, widening)
   observed.keys().group_by(need => {
+    if whole_trees.covering(trees, need) is some(tree) { return tree }
     widest = widest_rule(need)
     if earned.has(widest) and not too_wide.has(widest) { widest } else { need.exact_rule() }
   })

@@ -34,11 +34,14 @@ data Runs {
 }
 
 data Learning {
-  widen_at: Threshold = 3,     // how many different files earn a rule for their whole folder
+  widen_at: Threshold = 3,  // how many different files earn a rule for their whole folder
+  tree_at: Threshold?,  // how many different subfolders earn a rule for all below their folder
   private: List<PrivatePath>,  // a path that no * or ** may cover, nor anything below it
 }
 
-fn Learning.widening(self) -> Widening { Widening { folder_at: @widen_at, private: @private } }
+fn Learning.widening(self) -> Widening {
+  Widening { folder_at: @widen_at, tree_at: @tree_at, private: @private }
+}
 
 data PolicyFile {
   policy: cli.File,  // a file with what `learn` printed

@@ -3,19 +3,20 @@ import ./names
 
 // The kinds of access. None of them implies another. `widens` is whether the recorder may turn a
 // few such uses into a rule for their folder, which it does only for the use of plain files.
-pub table Access | widens: Bool {
-  call           | false
-  exec           | false
-  connect        | false
-  chdir          | false
-  list           | false
-  stat           | true
-  read           | true
-  write          | true
-  create         | true
-  delete         | true
-  mkdir          | false
-  rmdir          | false
+// Those that are for folders can earn a whole tree, as those that widen can, but never a `*`.
+pub table Access | widens: Bool | is_for_folders: Bool {
+  call           | false        | false
+  exec           | false        | false
+  connect        | false        | false
+  chdir          | false        | true
+  list           | false        | true
+  stat           | true         | false
+  read           | true         | false
+  write          | true         | false
+  create         | true         | false
+  delete         | true         | false
+  mkdir          | false        | true
+  rmdir          | false        | true
 }
 
 // One permission that a call needs. The target is a resolved path, a network address, the name of

@@ -9,8 +9,9 @@ import ./needs
 import ./policy { Need, Rule, is_allowed }
 import ./policy_text { lists }
 import ./tracer { TracedCall }
+import ./whole_trees
 
-const files_to_name = 6
+const names_to_show = 6
 
 // A successful call had this need, and its file was the one that began at the path `file`.
 // `counts` is whether that's a reason to allow the same in the rest of the folder.
@@ -204,6 +205,7 @@ pub fn Recorder.policy(self, widening: Widening) -> Text {
 
   var heading = rules.size.with_noun("rule", "rules")
   heading.add(", with a folder for {widening.folder_at} or more files")
+  if widening.tree_at is some(count) { heading.add(" and a tree for {count} or more subfolders") }
   heading.add(". {@failed_calls.with_noun("failed call", "failed calls")} earned nothing.")
   var text = policy_text.comment("", heading)
   for index, (rule, used) in rules {
@@ -228,20 +230,22 @@ fn Recorder.entry(self, rule: Rule, used: [Need], is_first_of_kind: Bool) -> Tex
   for need in used { total.merge(@observed[need]) }
   gap = if is_first_of_kind { "\n" } else { "" }
   lines = total.describe(policy_text.rule_text(rule))
-  files: Text = if rule.scope is :folder {
-    policy_text.comment("  ", describe_files(rule, used))
-  } else {
-    ""
+  listing: Text = match rule.scope {
+    :exact => ""
+    :folder => list_names("name", used.map(need => need.target[rule.target.size..]))
+    :tree => list_names("subfolder", whole_trees.subfolders_used(rule, used))
   }
 
   proof policy_text.statements_join(gap, lines)
-  "{gap}{lines}{files}"
+  "{gap}{lines}{listing}"
 }
 
-fn describe_files(folder: Rule, used: [Need]) -> Text {
-  claim not result.has('\n')
+// A comment that counts the names, and shows the first few.
+fn list_names(noun: Str, used: [[u8]]) -> Text {
+  proved require not noun.has('\n')
+  claim policy_text.statements(result).is_empty() and result.ends_with("\n")
 
-  named = used.first_items(files_to_name).map(need => names.show(need.target[folder.target.size..]))
-  rest: Text = if used.size > named.size { " and {used.size - named.size} more" } else { "" }
-  "{used.size.with_noun("name", "names")} used: {named.join(", ")}{rest}"
+  shown = used.first_items(names_to_show).map(name => names.show(name))
+  rest: Text = if used.size > shown.size { " and {used.size - shown.size} more" } else { "" }
+  policy_text.comment("  ", "{used.size.with_noun(noun, "{noun}s")} used: {shown.join(", ")}{rest}")
 }

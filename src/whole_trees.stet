@@ -1,0 +1,107 @@
+// Finds the folders that have earned a rule for all that's below them.
+import ./draft { Renames, Threshold, Widening }
+import ./names
+import ./policy { Need, Rule }
+
+// Returns the highest trees that are earned, in a policy's order. `too_wide` has the rules for
+// folders that would allow a new kind of change to an input.
+pub fn earned(
+  observed: Set<Need>,
+  too_wide: Set<Rule>,
+  renames: Renames,
+  widening: Widening,
+) -> List<Rule> {
+  tree_at = widening.tree_at else return []
+  search = Search {
+    tree_at,
+    widening,
+    renames,
+    too_wide: too_wide.keys().sorted_by(rule => (Int(rule.access), rule.target[..])),
+  }
+
+  // Sorting brings together all that's below each folder.
+  counted = observed.keys()
+    .filter(need => can_count(need, renames))
+    .sorted_by(need => (Int(need.access), need.target[..]))
+
+  var trees = List<Rule>()
+  for alike in counted.chunks_by(need => need.access) {
+    root = Rule { access: alike[0].access, target: "/".bytes, scope: :tree }
+    trees.append(search.highest(root, alike))
+  }
+
+  trees
+}
+
+fn can_count(need: Need, renames: Renames) -> Bool {
+  (need.access.widens or need.access.is_for_folders)
+    and names.is_below(need.target, "/")
+    and not renames.files_behind(need).is_empty()
+}
+
+data Search {
+  tree_at: Threshold,
+  widening: read Widening,
+  renames: read Renames,
+  too_wide: List<Rule>,  // These are sorted.
+}
+
+// Returns `tree` if it's earned, and otherwise the highest trees inside it that are. `counted` has
+// the needs that count toward it, in order.
+fn Search.highest(self, tree: Rule, counted: [Need]) -> List<Rule> {
+  if counted.size < @tree_at { return [] }
+
+  if tree.target != "/".bytes
+      and subfolders_used(tree, counted).size >= @tree_at
+      and not @takes_in_too_wide(tree)
+      and not @widening.would_expose(tree) {
+    // No lower folder has more files than this one, so each need's files are counted only once.
+    is_enough = draft.count_files(counted, @renames) >= max(@tree_at, @widening.folder_at)
+      and draft.count_paths(counted, @renames) >= @widening.folder_at
+    return if is_enough { [tree] } else { [] }
+  }
+
+  var trees = List<Rule>()
+  for inside in counted.chunks_by(need => subfolder_holding(tree, need)) {
+    name = subfolder_holding(tree, inside[0]) else continue
+    trees.append(@highest(Rule { ..tree, target: concat([tree.target, name, "/"]) }, inside))
+  }
+
+  trees
+}
+
+// Whether the tree's own folder, or any below it, is too wide for that kind of access.
+fn Search.takes_in_too_wide(self, tree: Rule) -> Bool {
+  at = @too_wide.partition_point(
+    rule => (Int(rule.access), rule.target[..]) < (Int(tree.access), tree.target[..])
+  )
+  @too_wide.get(at) is some(rule)
+    and rule.access == tree.access
+    and rule.target.starts_with(tree.target)
+}
+
+// Names the tree's direct subfolders that these needs use, in the order of their first use.
+pub fn subfolders_used(tree: Rule, covered: [Need]) -> List<[u8]> {
+  Set.of(covered.filter_map(need => subfolder_used(tree, need))).keys()
+}
+
+fn subfolder_used(tree: Rule, covered: Need) -> [u8]? {
+  (name, rest) = covered.target[tree.target.size..].cut('/')
+  if rest is not none or covered.access.is_for_folders { name } else { none }
+}
+
+// Unlike `subfolder_used`, it leaves out a use of the subfolder itself.
+fn subfolder_holding(tree: Rule, covered: Need) -> [u8]? {
+  (name, rest) = covered.target[tree.target.size..].cut('/')
+  if (try rest).is_empty() { none } else { name }
+}
+
+// Finds the one that covers a need, among the trees that `earned` gave.
+pub fn covering(trees: [Rule], need: Need) -> read Rule? {
+  // None is inside another, so only the last that sorts before the need can cover it.
+  after = trees.partition_point(
+    tree => (Int(tree.access), tree.target[..]) < (Int(need.access), need.target[..])
+  )
+  tree = try trees.get(after - 1)
+  if tree.covers(need) { tree } else { none }
+}
