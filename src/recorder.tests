@@ -119,6 +119,66 @@ test "a folder's evidence names its first few files" {
   expect learned(source).contains("  # 8 names used: a, b, c, d, e, f and 2 more\n")
 }
 
+// The wildcards that one run earns with --tree-at 3, on a machine with a file in each of /d's three
+// subfolders.
+fn wildcards(source: Str) -> List<Text> {
+  policy_text.parse(tree_policy(source))
+    .filter(rule => rule.scope is not :exact)
+    .map(rule => policy_text.rule_text(rule))
+}
+
+fn tree_policy(source: Str) -> Text {
+  files = `file /d/a/f ""; file /d/b/f ""; file /d/c/f ""; file /d/a/g ""; file "/d/* x/f" ""`
+  recorded([source], files).policy(Widening { folder_at: 3, tree_at: 3 })
+}
+
+fn in_each_subfolder(step: Str) -> Text {
+  ["a", "b", "c"].map(name => step.replace("?", name) + ";").join("")
+}
+
+test "a rename doesn't count as a subfolder for reading, but is evidence for the tree" {
+  two = `sys rename, "d/* x/f", "m"; sys open, "d/b/f", READ; sys open, "d/a/f", READ; `
+    + `sys open, "d/a/g", READ;`
+  expect wildcards(two).is_empty()
+
+  three = two + `sys open, "d/c/f", READ`
+  expect wildcards(three) == ["read /d/**"]
+  expect tree_policy(three).contains("  # 4 subfolders used: %2A%20x, b, a, c\n")
+}
+
+test "using a subfolder itself counts only for the calls that take folders" {
+  expect wildcards(in_each_subfolder(`sys chdir, "/d/?"`)) == ["chdir /d/**"]
+  expect wildcards(in_each_subfolder(`sys list, "d/?", 0, buffer, 64`)) == ["list /d/**"]
+  expect wildcards(in_each_subfolder(`sys mkdir, "d/?2"; sys rmdir, "d/?2"`))
+    == ["mkdir /d/**", "rmdir /d/**"]
+  expect wildcards(in_each_subfolder(`sys open, "d/?2", WRITE|CREATE`))
+    == ["write /d/*", "create /d/*"]
+}
+
+test "a tree's own folder keeps its exact rule" {
+  source = `sys chdir, "/d"; sys chdir, "/";` + in_each_subfolder(`sys chdir, "/d/?"`)
+  expect policy_text.parse(tree_policy(source)).map(rule => policy_text.rule_text(rule))
+    == ["chdir /", "chdir /d", "chdir /d/**"]
+}
+
+test "an input at any depth stops a tree, for just the changes that weren't made to it" {
+  changes = in_each_subfolder(`sys open, "d/?/f", WRITE|CREATE; sys unlink, "d/?/f"`)
+  input = each(`sys stat, "d/a/g";`, `sys open, "d/a/g", READ;`)
+  expect wildcards(changes) == ["write /d/**", "create /d/**", "delete /d/**"]
+  expect wildcards(input + changes).is_empty()
+  expect wildcards(input + changes + `sys open, "d/a/g", WRITE`) == ["write /d/**"]
+}
+
+test "so does the program that a run starts with" {
+  source = in_each_subfolder(`sys mkdir, "bin/?"; sys open, "bin/?/log", WRITE|CREATE`)
+  expect wildcards(source) == ["mkdir /bin/**"]
+}
+
+test "outputs that begin at one temporary name earn no tree" {
+  saves = in_each_subfolder(`sys open, "new", WRITE|CREATE; sys rename, "new", "d/?/f"`)
+  expect wildcards(saves).is_empty()
+}
+
 type Step =
   | stat(File)
   | open(File)
