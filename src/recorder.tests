@@ -179,6 +179,13 @@ test "outputs that begin at one temporary name earn no tree" {
   expect wildcards(saves).is_empty()
 }
 
+test "a tree takes as many files as subfolders, even if a folder takes fewer" {
+  source = `sys stat, "d/a/f"; sys stat, "d/b/f"; sys rename, "d/b/f", "d/c/f"; sys stat, "d/c/f"`
+  recorder = recorded([source], `file /d/a/f ""; file /d/b/f ""; folder /d/c`)
+  expect recorder.policy(Widening { folder_at: 2, tree_at: 2 }).contains("stat /d/**")
+  expect not recorder.policy(Widening { folder_at: 2, tree_at: 3 }).contains("*")
+}
+
 type Step =
   | stat(File)
   | open(File)

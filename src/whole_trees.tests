@@ -1,3 +1,4 @@
+import random { Rng }
 import ./policy { Access }
 import ./private_paths { PrivatePath }
 
@@ -8,43 +9,58 @@ table Name | text: Str {
   b        | "b"
 }
 
-type Place = List<Name> where it.size <= 4
+type Place = List<Name>
 
 fn path_of(place: [Name]) -> List<u8> { "/{place.map(name => name.text).join("/")}".into_bytes() }
 
-// Most uses are below one folder, so that they often earn a tree.
-data Use { below_a: Deeper, is_outside: Rarely, history: History }
+type History = plain | renamed_from_one | renamed_from_two | only_moved
 
-type Deeper = List<Name> where 1 <= it.size <= 3
-type Rarely = Int where 0 <= it <= 7
-type History = plain | also_plain | renamed_from_one | renamed_from_two | only_moved
-
-fn Use.place(self) -> List<Name> {
-  if @is_outside == 7 { @below_a } else { [Name.a] + @below_a }
-}
+data Use { place: Place, history: History }
 
 // The files that count for it, by their first paths.
 fn Use.files(self, access: Access) -> List<List<u8>> {
-  if access is :chdir | :list | :mkdir | :rmdir { return [path_of(@place())] }
+  if access is :chdir | :list | :mkdir | :rmdir { return [path_of(@place)] }
   match @history {
     :renamed_from_one => ["/one".bytes]
-    :renamed_from_two => ["/one".bytes, "/two".bytes]
+    :renamed_from_two => ["/two".bytes, "/three".bytes]
     :only_moved if access is :read => []
-    else => [path_of(@place())]
+    :plain | :only_moved => [path_of(@place)]
   }
 }
 
 // The uses are all of one kind. The inputs are the programs that the runs started with.
-data Training { uses: Uses, inputs: Few, private: Few, folder_at: Count, tree_at: Count? }
+data Training {
+  uses: List<Use>,
+  inputs: List<Place>,
+  private: List<Place>,
+  folder_at: draft.Threshold,
+  tree_at: draft.Threshold?,
+}
 
-type Uses = List<Use> where it.size <= 16
-type Few = List<Place> where it.size <= 2
-type Count = Int where 2 <= it <= 4
+// Most places are below /a, so that they're often close to earning a tree.
+fn random_place(edit rng: Rng) -> Place {
+  var place: Place = if rng.below(8) == 0 { [] } else { [:a] }
+  for _ in 0..=rng.below(3) { place.push(Name.all[rng.below(3)]) }
+  place
+}
+
+fn random_training(edit rng: Rng) -> Training {
+  Training {
+    uses: List.filled_by(rng.below(12), _ => Use {
+      place: random_place(edit rng),
+      history: History.all[rng.below(4)],
+    }),
+    inputs: List.filled_by(rng.below(3), _ => random_place(edit rng)),
+    private: List.filled_by(rng.below(3), _ => random_place(edit rng).first_items(rng.below(20))),
+    folder_at: 2 + rng.below(4),
+    tree_at: if rng.below(8) == 0 { none } else { 2 + rng.below(2) },
+  }
+}
 
 fn Training.drafted(self, access: Access) -> Set<Rule> {
   var observed = Set<Need>(), renames = Renames {}
   for use in @uses {
-    need = Need { access, target: path_of(use.place()) }
+    need = Need { access, target: path_of(use.place) }
     observed.add(need)
     renames.files_used.get_or_insert(need, Set()).extend(use.files(access))
   }
@@ -61,9 +77,8 @@ fn is_inside(place: [Name], folder: [Name], scope: policy.Scope) -> Bool {
 }
 
 fn Training.earns(self, access: Access, folder: [Name], scope: policy.Scope) -> Bool {
-  counted =
-    @uses.filter(use => is_inside(use.place(), folder, scope) and use.files(access).size > 0)
-  places = Set.of(counted.map(use => use.place()))
+  counted = @uses.filter(use => is_inside(use.place, folder, scope) and use.files(access).size > 0)
+  places = Set.of(counted.map(use => use.place))
   files = Set.of(counted.flat_map(use => use.files(access)))
   has_unchanged_input =
     @inputs.any(input => is_inside(input, folder, scope) and not places.has(input))
@@ -99,10 +114,14 @@ fn Training.widest_rule(self, access: Access, place: [Name]) -> Rule {
   Rule { access, target: path_of(place), scope: :exact }
 }
 
-test "uses earn just the rules that a plain model gives, in either order" (training: Training) {
-  for access in Access.all.filter(access => access is not :call | :connect) {
-    expected = Set.of(training.uses.map(use => training.widest_rule(access, use.place())))
-    expect training.drafted(access) == expected
-    expect Training { ..training, uses: training.uses.reversed() }.drafted(access) == expected
+test "uses earn just the rules that a plain model gives, in either order" (seed: u64) {
+  var rng = random.new(seed)
+  for _ in 0..20 {
+    training = random_training(edit rng)
+    for access in Access.all.filter(access => access is not :call | :connect) {
+      expected = Set.of(training.uses.map(use => training.widest_rule(access, use.place)))
+      expect training.drafted(access) == expected
+      expect Training { ..training, uses: training.uses.reversed() }.drafted(access) == expected
+    }
   }
 }
