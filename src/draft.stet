@@ -58,6 +58,16 @@ pub fn draft(
     }
   }
 
+  // A tree takes enough subfolders, files and paths below it.
+  claim every rule, _ in result {
+    if rule.scope is :tree {
+      rule.access is not :call | :exec | :connect
+        and rule.target != "/".bytes
+        and widening.tree_at is some(count)
+        and whole_trees.has_enough_uses(rule, observed.keys(), renames, count, widening.folder_at)
+    }
+  }
+
   // No wildcard reaches a private path.
   claim every rule, _ in result { rule.scope is :exact or not widening.would_expose(rule) }
 
@@ -93,6 +103,14 @@ pub fn draft(
   }
 
   trees = whole_trees.earned(observed, too_wide, renames, widening)
+  prove every tree in trees {
+    every change: Need {
+      if tree.covers(change) { not too_wide.has(widest_rule(change)) }
+    }
+  } by {
+    if tree.covers(change) { prove whole_trees.is_inside(widest_rule(change), tree) }
+  }
+
   observed.keys().group_by(need => {
     if whole_trees.covering(trees, need) is some(tree) { return tree }
     widest = widest_rule(need)

@@ -54,6 +54,14 @@ pub fn Rule.covers(self, need: Need) -> Bool {
   }
 }
 
+// Whether a need is a use of this tree's direct subfolder with that name: of anything in it, or
+// with a call that takes a folder, of the subfolder itself.
+pub spec fn Rule.has_in_subfolder(self, name: [u8], need: Need) -> Bool {
+  not name.has('/')
+    and (need.target.starts_with(@target + name + "/")
+      or (need.access is :chdir | :list | :mkdir | :rmdir and need.target == @target + name))
+}
+
 // This defines what a list of rules allows.
 pub spec fn is_allowed(rules: [Rule], need: Need) -> Bool {
   any rule in rules { rule.covers(need) }
@@ -64,4 +72,15 @@ pub fn allows(rules: [Rule], need: Need) -> Bool {
   claim result == is_allowed(rules, need)
 
   rules.any(rule => rule.covers(need))
+}
+
+// By kind of access, and then by target.
+pub spec fn is_in_order(rules: [Rule]) -> Bool {
+  every later in 0..rules.size {
+    every earlier in 0..later {
+      Int(rules[earlier].access) < Int(rules[later].access)
+        or (rules[earlier].access == rules[later].access
+          and not rules[later].target.less(rules[earlier].target))
+    }
+  }
 }

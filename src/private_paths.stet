@@ -4,7 +4,7 @@ import ./policy { Need, Rule }
 import ./policy_text
 
 // It fences off the path itself, and every path below it.
-pub data PrivatePath { path: List<u8> }
+pub data PrivatePath { path: List<u8> } where path == "/".bytes or path.last() != '/'
 
 pub PrivatePath is Shown {
   fn text(self) -> Text { names.show(@path) }

@@ -118,11 +118,12 @@ fn Recorder.rules(self, widening: Widening) -> List<(Rule, List<Need>)> {
   rules
 }
 
-// Rules 1 to 4, 8 and 12 of NOTES.md, for the calls that were recorded.
+// Rules 1 to 4, 8, 11 and 12 of NOTES.md, for the calls that were recorded.
 pub spec fn Recorder.justifies(self, rules: [Rule], widening: Widening) -> Bool {
   allows_all(rules, @history)
     and protects_inputs(rules, @history, @started)
     and widens_only_with_enough_files(rules, @history, widening.folder_at)
+    and has_trees_only_with_enough_uses(rules, @history, widening)
     and has_a_use_for_each(rules, @history)
     and protects_private_paths(rules, @history, widening)
 }
@@ -156,6 +157,19 @@ spec fn widens_only_with_enough_files(rules: [Rule], history: [Use], threshold: 
   }
 }
 
+spec fn has_trees_only_with_enough_uses(rules: [Rule], history: [Use], widening: Widening) -> Bool {
+  every rule in rules {
+    if rule.scope is :tree {
+      rule.access is not :call | :exec | :connect
+        and rule.target != "/".bytes
+        and widening.tree_at is some(count)
+        and has_enough_subfolders(rule, history, count)
+        and has_enough_files(rule, history, max(count, widening.folder_at))
+        and has_enough_paths(rule, history, widening.folder_at)
+    }
+  }
+}
+
 // Any set with fewer files leaves out one that counts toward the rule.
 spec fn has_enough_files(rule: Rule, history: [Use], threshold: Int) -> Bool {
   every files: Set<List<u8>> {
@@ -169,6 +183,16 @@ spec fn has_enough_paths(rule: Rule, history: [Use], threshold: Int) -> Bool {
   every paths: Set<List<u8>> {
     paths.size >= threshold or any use in history {
       use.counts and rule.covers(use.need) and not paths.has(use.need.target)
+    }
+  }
+}
+
+spec fn has_enough_subfolders(tree: Rule, history: [Use], threshold: Int) -> Bool {
+  every subfolders: Set<List<u8>> {
+    subfolders.size >= threshold or any use in history {
+      use.counts and tree.covers(use.need) and any name: List<u8> {
+        tree.has_in_subfolder(name, use.need) and not subfolders.has(name)
+      }
     }
   }
 }
@@ -232,7 +256,7 @@ fn Recorder.entry(self, rule: Rule, used: [Need], is_first_of_kind: Bool) -> Tex
   lines = total.describe(policy_text.rule_text(rule))
   listing: Text = match rule.scope {
     :exact => ""
-    :folder => list_names("name", used.map(need => need.target[rule.target.size..]))
+    :folder => list_names("name", used.map(need => copy need.target[rule.target.size..]))
     :tree => list_names("subfolder", whole_trees.subfolders_used(rule, used))
   }
 
@@ -241,7 +265,7 @@ fn Recorder.entry(self, rule: Rule, used: [Need], is_first_of_kind: Bool) -> Tex
 }
 
 // A comment that counts the names, and shows the first few.
-fn list_names(noun: Str, used: [[u8]]) -> Text {
+fn list_names(noun: Str, used: [List<u8>]) -> Text {
   proved require not noun.has('\n')
   claim policy_text.statements(result).is_empty() and result.ends_with("\n")
 

@@ -4,7 +4,7 @@
 part proofs/tree
 
 import ./names
-import ./policy { Access, Need, Rule }
+import ./policy { Access, Need, Rule, is_in_order }
 
 type Node {
   // The run of bytes that has to come next in the target, as a range of `Tree.labels`.

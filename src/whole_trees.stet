@@ -1,4 +1,6 @@
 // Finds the folders that have earned a rule for all that's below them.
+part proofs/whole_trees
+
 import ./draft { Renames, Threshold, Widening }
 import ./names
 import ./policy { Need, Rule }
@@ -11,6 +13,12 @@ pub fn earned(
   renames: Renames,
   widening: Widening,
 ) -> List<Rule> {
+  claim every tree in result {
+    is_permitted(tree, too_wide.keys(), widening)
+      and widening.tree_at is some(count)
+      and has_enough_uses(tree, observed.keys(), renames, count, widening.folder_at)
+  }
+
   tree_at = widening.tree_at else return []
   search = Search {
     tree_at,
@@ -26,6 +34,8 @@ pub fn earned(
 
   var trees = List<Rule>()
   for alike in counted.chunks_by(need => need.access) {
+    invariant every tree in trees { search.accepts(tree, counted) }
+
     root = Rule { access: alike[0].access, target: "/".bytes, scope: :tree }
     trees.append(search.highest(root, alike))
   }
@@ -39,16 +49,21 @@ fn can_count(need: Need, renames: Renames) -> Bool {
     and not renames.files_behind(need).is_empty()
 }
 
-data Search {
+type Search {
   tree_at: Threshold,
   widening: read Widening,
   renames: read Renames,
-  too_wide: List<Rule>,  // These are sorted.
+  too_wide: List<Rule>,
 }
+  claim policy.is_in_order(@too_wide)
 
 // Returns `tree` if it's earned, and otherwise the highest trees inside it that are. `counted` has
 // the needs that count toward it, in order.
 fn Search.highest(self, tree: Rule, counted: [Need]) -> List<Rule> {
+  proved require tree.scope is :tree
+  proved require every need in counted { tree.covers(need) and can_count(need, @renames) }
+  claim every found in result { @accepts(found, counted) }
+
   if counted.size < @tree_at { return [] }
 
   if tree.target != "/".bytes
@@ -58,11 +73,15 @@ fn Search.highest(self, tree: Rule, counted: [Need]) -> List<Rule> {
     // No lower folder has more files than this one, so each need's files are counted only once.
     is_enough = draft.count_files(counted, @renames) >= max(@tree_at, @widening.folder_at)
       and draft.count_paths(counted, @renames) >= @widening.folder_at
-    return if is_enough { [tree] } else { [] }
+    if not is_enough { return [] }
+    proof counts_are_enough(tree, counted, @renames, @tree_at, @widening.folder_at)
+    return [tree]
   }
 
   var trees = List<Rule>()
   for inside in counted.chunks_by(need => subfolder_holding(tree, need)) {
+    invariant every found in trees { @accepts(found, counted) }
+
     name = subfolder_holding(tree, inside[0]) else continue
     trees.append(@highest(Rule { ..tree, target: concat([tree.target, name, "/"]) }, inside))
   }
@@ -72,6 +91,8 @@ fn Search.highest(self, tree: Rule, counted: [Need]) -> List<Rule> {
 
 // Whether the tree's own folder, or any below it, is too wide for that kind of access.
 fn Search.takes_in_too_wide(self, tree: Rule) -> Bool {
+  claim result == any rule in @too_wide { is_inside(rule, tree) }
+
   at = @too_wide.partition_point(
     rule => (Int(rule.access), rule.target[..]) < (Int(tree.access), tree.target[..])
   )
@@ -81,11 +102,24 @@ fn Search.takes_in_too_wide(self, tree: Rule) -> Bool {
 }
 
 // Names the tree's direct subfolders that these needs use, in the order of their first use.
-pub fn subfolders_used(tree: Rule, covered: [Need]) -> List<[u8]> {
+pub fn subfolders_used(tree: Rule, covered: [Need]) -> List<List<u8>> {
+  // No subfolder counts twice, and none counts without a use.
+  claim every subfolders: Set<List<u8>> {
+    if every need in covered {
+      tree.covers(need) and every name: List<u8> {
+        if tree.has_in_subfolder(name, need) { subfolders.has(name) }
+      }
+    } {
+      result.size <= subfolders.size
+    }
+  }
+
   Set.of(covered.filter_map(need => subfolder_used(tree, need))).keys()
 }
 
-fn subfolder_used(tree: Rule, covered: Need) -> [u8]? {
+fn subfolder_used(tree: Rule, covered: Need) -> List<u8>? {
+  claim if tree.covers(covered) and result is some(name) { tree.has_in_subfolder(name, covered) }
+
   (name, rest) = covered.target[tree.target.size..].cut('/')
   if rest is not none or covered.access.is_for_folders { name } else { none }
 }
@@ -98,6 +132,8 @@ fn subfolder_holding(tree: Rule, covered: Need) -> [u8]? {
 
 // Finds the one that covers a need, among the trees that `earned` gave.
 pub fn covering(trees: [Rule], need: Need) -> read Rule? {
+  claim if result is some(tree) { trees.has(tree) and tree.covers(need) }
+
   // None is inside another, so only the last that sorts before the need can cover it.
   after = trees.partition_point(
     tree => (Int(tree.access), tree.target[..]) < (Int(need.access), need.target[..])

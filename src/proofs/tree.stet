@@ -76,16 +76,6 @@ spec fn is_group(pending: Pending, prefix: Prefix, sorted: [Rule]) -> Bool {
     }
 }
 
-spec fn is_in_order(rules: [Rule]) -> Bool {
-  every later in 0..rules.size {
-    every earlier in 0..later {
-      Int(rules[earlier].access) < Int(rules[later].access)
-        or (rules[earlier].access == rules[later].access
-          and not rules[later].target.less(rules[earlier].target))
-    }
-  }
-}
-
 proof fn order_is_ignored(
   node: Node,
   prefix: Prefix,
