@@ -34,6 +34,30 @@ Each quoted command is one run, on a new copy of the machine. Its first space be
 
 The exit code is 1 if `check` would have refused a call that succeeded, 2 for a bad option or file, and 3 if a run couldn't start or finish. If output is lost, as on a full disk, 101 takes the place of 0.
 
+## Trees and private paths
+
+In this example, `bundle` reads two files from each package in /deps, and three in /etc. By default that earns two rules for each package, and `read /etc/*`, which gives away /etc/shadow.
+
+    tmp/main learn -m examples/packages.machine --tree-at 3 --private /etc/shadow /bin/bundle > tmp/policy
+    tmp/main check -p tmp/policy -m examples/packages.machine -m examples/new_package.machine "/bin/bundle /etc/shadow"
+
+With those two options, the packages share one rule, and the files in /etc each get their own:
+
+    read /deps/**                             # 6 calls in 1 run
+      # run 1: [1 /bin/bundle] open(/deps/json/manifest, READ) = 6
+      # 3 subfolders used: json, log, zip
+    read /etc/group                           # 1 call in 1 run
+      # run 1: [1 /bin/bundle] open(/etc/group, READ) = 3
+
+So `check` lets the new package through, and refuses only this:
+
+    refused: read /etc/shadow                 # 1 call in 1 run
+      # run 1: [1 /bin/bundle] open(/etc/shadow, READ) = 6
+
+`--tree-at N` lets a folder earn a rule for all that's below it, once N of its direct subfolders and N different files were used in the same way. N is at least 2, and without it no tree is learned. NOTES.md has the other conditions.
+
+`--private PATH` stops any `*` or `**` from being learned that would cover PATH or a path below it. What the runs did to such a path still earns its exact rule. It can be repeated, works without `--tree-at`, and is spelled as a policy's exact path is. It only guides `learn`, so it doesn't stop a wildcard that you add by hand.
+
 ## Policies
 
 A policy is text that you can edit, with a rule on each line and comments after `#`. No kind of rule implies another.
@@ -60,10 +84,12 @@ The proofs run from a traced call to the printed policy, and from a policy's tex
 - **Needs.** A call needs just what the table above says, on just the path that it names or that its handle was traced to. So reading never earns writing.
 - **Learning.** For the calls that were recorded, and the rules that are read back from the printed policy:
   - Every call that succeeded is allowed. Each rule has one behind it, of the same kind, and a failed call earns nothing.
-  - A path that was read, run or passed to `stat` can be written, created or deleted only if that was seen too, even under a rule for its folder. That includes the program that a run starts with.
-  - A folder gets a rule only for `stat`, `read`, `write`, `create` or `delete`, and only when enough different files in it were used in that way, at enough different paths. A file that was traced through renames counts once. For `read`, a use counts only if it opened the file for reading or read it, so a rename never does.
+  - A path that was read, run or passed to `stat` can be written, created or deleted only if that was seen too, even under a `*` or a `**`. That includes the program that a run starts with.
+  - A folder gets a `*` only for `stat`, `read`, `write`, `create` or `delete`, and only when enough different files in it were used in that way, at enough different paths. A file that was traced through renames counts once. For `read`, a use counts only if it opened the file for reading or read it, so a rename never does.
+  - A folder gets a `**` only with `--tree-at`, and only when enough different direct subfolders, and enough different files and paths below it, were used in that way. Uses count as they do for a `*`. `/` never gets one, and nor does `exec`.
+  - At or below a private path, all that's allowed is what a successful call needed on that very path.
 - **Printing.** The policy's text has the drafted rules and no others, whatever is in a name or in the evidence. Names and calls are shown in printable ASCII. All else that `learn` prints is comments, and it prints no policy if a run doesn't finish.
-- **Reading.** If a policy is accepted, its rules are just those that its lines spell. None of them allows a call that couldn't be decoded.
+- **Reading.** If a policy is accepted, its rules are just those that its lines spell. None of them allows a call that couldn't be decoded. A private path is read just as a rule's exact path is.
 - **Checking.** The decision tree allows just what the rules do. A lookup in it always ends, can't crash and allocates nothing. `check` counts a call as refused just when it succeeded and no rule allows something that it needs, and a finished check exits with 0 just when there's no such call. It gives no verdict unless every run finishes, but once a call is refused, it prints its report however the runs end.
 - **The disk.** Once it's given a limit, the total size of its files never passes that, including the deleted ones that it still holds. A write is refused for lack of room only if it would pass the limit, and then the disk is unchanged.
 - No program can crash the processor or the decoding of a call.
@@ -77,8 +103,9 @@ The compiler checks that a simulated run reaches nothing outside itself, and the
 - That a run which reads what a file held at the start needs `read` on its first path, against the bytes that generated programs really read.
 - That each run gets its limit from `--max-disk` and ends at a refused write, and when a deleted file's space is freed. Generated runs have to end at the same call as a plain model.
 - That the kernel changes a file only for a call that needs that kind of change.
-- That the command passes every call to the recorder or the check, along with the starting programs and the policy file's rules.
+- That the command passes every call to the recorder or the check, along with the starting programs, the options and the policy file's rules.
 - That a folder does widen when it should, and that the order of the runs doesn't change the rules. For generated sets of runs, the printed policy has to allow just the uses of files that a plain model does, and stay the same when the runs are reversed.
+- That a tree is learned when it should be, that the highest one replaces the rules below it, and that a private path stops no more than it has to. Generated sets of uses have to earn just the rules that a plain model gives, in either order.
 - Which rules are errors because no call could match them, and that `learn` never prints one. Generated programs have to pass their own policy, and fail it if any one rule is dropped.
 - The evidence's counts and examples, the text of `check`'s report, and what `trace` and `tree` print.
 - The assembler, the processor's results and the rest of the kernel.
@@ -88,4 +115,4 @@ Indexes and sums that aren't proved safe are checked, as when the tree is built 
 
 ## Speed
 
-On one core it simulates about 300 million instructions, or learns or checks about 15 million calls, a second. Checking a run against 900,000 rules took 0.6 seconds, which includes reading and compiling them.
+On one core it simulates about 300 million instructions, or learns or checks about 15 million calls, a second. Checking a run against 900,000 rules took 0.6 seconds, which includes reading and compiling them. Learning trees from 900,000 subfolders took about 5 seconds, which is no longer than without `--tree-at`.
