@@ -1,7 +1,7 @@
 # Notes
 
 ## Open questions about the spec
-None.
+- Should `--output` give up rule 2 in the folders that it names? Its ticket says that files left unchanged don't hold an output folder back, but a wildcard there would let a file that was only read or run be changed. The ticket doesn't name rule 2, so such a file still holds its folder back. A tool that reads its fresh pages, and doesn't just `stat` them, therefore still gets exact rules.
 
 ## Rules that must always hold
 1. Every call that succeeded in my training runs is allowed by the policy.
@@ -16,8 +16,10 @@ None.
 10. The order of my training runs never changes the rules, apart from their comments.
 11. A tree is learned only if enough different subfolders, and enough different files, below it were used in that way.
 12. At or below a private path, the learned policy allows only what a training run did to that very path.
+13. `--output` changes what's allowed only below the paths that I name, and only for `write`, `create` and `delete`.
+14. An output folder gets a wide rule only if enough different files were really changed in that way.
 
-Rules 1 to 10 hold with trees and private paths too.
+They all hold with any mix of trees, private paths and output folders.
 
 ## Questions that the owner has settled
 - Opening existing files with CREATE needs `create`, and counts toward their folder's, since the tool would make them on a new desktop.
@@ -39,9 +41,11 @@ Rules 1 to 10 hold with trees and private paths too.
 - A tree is sorted where its folder's `*` would be. Its last comment names the direct subfolders in its evidence, in the order of their first use, including any that only a rename needed `read` in.
 - No `*` or `**` is learned that would cover a private path, or any path below one. Its uses get the widest rules that are still allowed, so `--private /` leaves only exact rules.
 - A successful use of a private path earns its exact rule. That includes the `read` that renaming it needs.
-- A private path needn't exist. One that isn't spelled as a policy's exact path is, such as `pipe`, `/a/`, `/a/*` or `/a#b`, or a `--tree-at` below 2, exits with 2 before any run, and the message names the option.
+- A private path or an output path needn't exist. One that isn't spelled as a policy's exact path is, such as `pipe`, `/a/`, `/a/*` or `/a#b`, or a `--tree-at` below 2, exits with 2 before any run, and the message names the option.
 - `exec` never widens. Programs are listed one by one, since their folder is likely to hold a shell.
-- `write`, `create` or `delete` widens only if each file in the folder, or for a tree at any depth below it, that was read, run or passed to `stat` was also changed in that way. This holds over all the training runs together, in any order.
+- Except in an output folder, `write`, `create` or `delete` widens only if each file in the folder, or for a tree at any depth below it, that was read, run or passed to `stat` was also changed in that way. This holds over all the training runs together, in any order.
+- An `--output` path and every folder below it are output folders. A folder above one isn't, so the files in the output folder can still hold back its tree.
+- An output folder's `write`, `create` or `delete` is counted as any folder's is. It's held back only by a private path, or by a file in it, or for a tree at any depth below it, that was only read or run. That's one whose path no run needed `write`, `create` or `delete` on. So a page that was read and rewritten doesn't hold back `delete`, and one that was renamed or opened with CREATE holds back nothing.
 - The program that a training run starts with counts as a file that was run, however its path is spelled, and even if it makes no call. Starting it earns no `exec` rule, needs none in `check`, and counts neither as a call nor toward the number of files in its folder.
 - One policy covers every process of a run.
 - A training run counts whatever its exit code, which a comment at the top of the policy gives. If a run doesn't finish, no rules are printed.
