@@ -2,7 +2,7 @@ import ./calls
 import ./draft { Widening }
 import ./kernel { Limits }
 import ./names
-import ./private_paths { PrivatePath }
+import ./named_paths { NamedPath }
 import ./programs { machine_with, main_command }
 import ./recorder { Recorder }
 import ./samples { widen_at }
@@ -102,7 +102,7 @@ test "so does one with trees and a private path" (steps: Steps, private: Name?) 
     + `sys mkdir, "/d/q"; sys open, "/d/q/f", WRITE|CREATE; sys close, r0;`
   var widening = Widening { folder_at: 2, tree_at: 2 }
   if private is some(name) {
-    widening.private.push(PrivatePath { path: names.resolve("/", name.text) })
+    widening.private.push(NamedPath { path: names.resolve("/", name.text) })
   }
 
   check_own_policy(subfolders + source_for(steps), widening)

@@ -1,7 +1,7 @@
 // Generalizes what the training runs needed into a short list of rules.
 import ./names
 import ./policy { Need, Rule }
-import ./private_paths { PrivatePath }
+import ./named_paths { NamedPath }
 import ./whole_trees
 
 // How many different files or subfolders it takes to earn a wider rule.
@@ -11,7 +11,7 @@ pub type Threshold = Int where it >= 2, "has to be at least 2"
 pub data Widening {
   folder_at: Threshold,
   tree_at: Threshold? = none,  // Without it, no tree is learned.
-  private: List<PrivatePath> = [],
+  private: List<NamedPath> = [],
 }
 
 pub fn Widening.would_expose(self, rule: Rule) -> Bool {

@@ -9,7 +9,7 @@ import ./kernel { Command, Limits, Unfinished }
 import ./machine { Machine }
 import ./policy { Rule }
 import ./policy_text
-import ./private_paths { PrivatePath }
+import ./named_paths { NamedPath }
 import ./recorder { Recorder }
 import ./syntax { SyntaxError }
 import ./trace_text
@@ -34,9 +34,9 @@ data Runs {
 }
 
 data Learning {
-  widen_at: Threshold = 3,  // how many different files earn a rule for their whole folder
-  tree_at: Threshold?,  // how many different subfolders earn a rule for all below their folder
-  private: List<PrivatePath>,  // a path that no * or ** may cover, nor anything below it
+  widen_at: Threshold = 3,   // how many different files earn a rule for their whole folder
+  tree_at: Threshold?,       // how many different subfolders earn a rule for all below their folder
+  private: List<NamedPath>,  // a path that no * or ** may cover, nor anything below it
 }
 
 fn Learning.widening(self) -> Widening {

@@ -1,6 +1,6 @@
 import random { Rng }
 import ./policy { Access }
-import ./private_paths { PrivatePath }
+import ./named_paths { NamedPath }
 
 // "a-b" sorts between "a" and what's inside "a".
 table Name | text: Str {
@@ -65,7 +65,7 @@ fn Training.drafted(self, access: Access) -> Set<Rule> {
     renames.files_used.get_or_insert(need, Set()).extend(use.files(access))
   }
 
-  private = @private.map(place => PrivatePath { path: path_of(place) })
+  private = @private.map(place => NamedPath { path: path_of(place) })
   widening = Widening { folder_at: @folder_at, tree_at: @tree_at, private }
   Set.of(draft.draft(observed, @inputs.map(place => path_of(place)), renames, widening).keys())
 }

@@ -1,29 +1,29 @@
-// Paths that no learned wildcard may reach.
+// The paths on the simulated machine that `learn`'s options name.
 import ./names
 import ./policy { Need, Rule }
 import ./policy_text
 
-// It fences off the path itself, and every path below it.
-pub data PrivatePath { path: List<u8> } where path == "/".bytes or path.last() != '/'
+// It stands for the path itself, and every path below it.
+pub data NamedPath { path: List<u8> } where path == "/".bytes or path.last() != '/'
 
-pub PrivatePath is Shown {
+pub NamedPath is Shown {
   fn text(self) -> Text { names.show(@path) }
 }
 
-pub PrivatePath is FromText {
+pub NamedPath is FromText {
   misfit =
     "has to be an absolute path with no '.', '..', empty name or *, and %XX for an unusual byte"
 
-  fn read(text: Str) -> PrivatePath? { PrivatePath { path: try policy_text.parse_path(text) } }
+  fn read(text: Str) -> NamedPath? { NamedPath { path: try policy_text.parse_path(text) } }
 }
 
-// Whether a target is the private path, or below it.
-pub spec fn PrivatePath.takes_in(self, target: [u8]) -> Bool {
+// Whether a target is this path, or below it.
+pub spec fn NamedPath.takes_in(self, target: [u8]) -> Bool {
   target == @path or target.starts_with(if @path == "/".bytes { @path } else { @path + "/" })
 }
 
-// Whether a rule for a folder or a tree would cover the private path, or any path below it.
-pub fn PrivatePath.is_exposed_by(self, rule: Rule) -> Bool {
+// Whether a rule for a folder or a tree would cover this path, or any path below it.
+pub fn NamedPath.is_exposed_by(self, rule: Rule) -> Bool {
   claim every need: Need {
     if rule.scope is not :exact and rule.covers(need) and @takes_in(need.target) { result }
   }

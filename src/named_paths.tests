@@ -1,8 +1,6 @@
 import ./samples { all_below, folder }
 
-fn is_exposed(path: Str, rule: Rule) -> Bool {
-  PrivatePath { path: path.bytes }.is_exposed_by(rule)
-}
+fn is_exposed(path: Str, rule: Rule) -> Bool { NamedPath { path: path.bytes }.is_exposed_by(rule) }
 
 test "a folder's rule exposes what's directly in it, the folder itself and those above it" {
   rule = folder(:read, "/home/ann/")
