@@ -12,10 +12,16 @@ pub data Widening {
   folder_at: Threshold,
   tree_at: Threshold? = none,  // Without it, no tree is learned.
   private: List<NamedPath> = [],
+  outputs: List<NamedPath> = [],
 }
 
 pub fn Widening.would_expose(self, rule: Rule) -> Bool {
   @private.any(private => private.is_exposed_by(rule))
+}
+
+// Whether a rule for a folder or a tree is an output folder's.
+pub fn Widening.is_for_output(self, rule: Rule) -> Bool {
+  @outputs.any(output => output.takes_in_folder(rule.target))
 }
 
 // Tells which files were used at each path. A file is known by the path that it had first.
@@ -72,12 +78,12 @@ pub fn draft(
   claim every rule, _ in result { rule.scope is :exact or not widening.would_expose(rule) }
 
   // A file that was read can be changed only in the ways that it was seen to be, even by a rule for
-  // its folder or a tree.
+  // its folder or a tree, unless that's an output folder's.
   claim every seen in observed {
     every rule, _ in result {
       if seen.access is :read | :stat | :exec and rule.access is :write | :create | :delete {
         change = Need { access: rule.access, target: seen.target }
-        observed.has(change) or not rule.covers(change)
+        observed.has(change) or not rule.covers(change) or widening.is_for_output(rule)
       }
     }
   }
@@ -87,12 +93,19 @@ pub fn draft(
     every rule, _ in result {
       if rule.access is :write | :create | :delete {
         change = Need { access: rule.access, target: program }
-        observed.has(change) or not rule.covers(change)
+        observed.has(change) or not rule.covers(change) or widening.is_for_output(rule)
       }
     }
   }
 
-  earned = earned_rules(observed, renames, widening)
+  // A file that was only read or run can't be changed at all, even in an output folder.
+  claim every change: Need {
+    if change.access is :write | :create | :delete
+        and is_only_read(change.target, observed, started) {
+      every rule, _ in result { not rule.covers(change) }
+    }
+  }
+
   too_wide = rules_over_inputs(input_paths(observed, started), observed)
   prove every seen in observed {
     if seen.access is :read | :stat | :exec {
@@ -101,6 +114,21 @@ pub fn draft(
       }
     }
   }
+
+  too_wide_for_outputs = if widening.outputs.is_empty() {
+    Set<Rule>()
+  } else {
+    rules_over_inputs(only_read_paths(observed, started), observed)
+  }
+
+  var folders = earned_rules(observed, renames, widening)
+  folders.retain(rule => {
+    if widening.is_for_output(rule) {
+      not too_wide_for_outputs.has(rule)
+    } else {
+      not too_wide.has(rule)
+    }
+  })
 
   trees = whole_trees.earned(observed, too_wide, renames, widening)
   prove every tree in trees {
@@ -114,7 +142,7 @@ pub fn draft(
   observed.keys().group_by(need => {
     if whole_trees.covering(trees, need) is some(tree) { return tree }
     widest = widest_rule(need)
-    if earned.has(widest) and not too_wide.has(widest) { widest } else { need.exact_rule() }
+    if folders.has(widest) { widest } else { need.exact_rule() }
   })
 }
 
@@ -204,6 +232,23 @@ fn input_paths(observed: Set<Need>, started: [List<u8>]) -> List<List<u8>> {
 
   observed.keys().filter(need => need.access is :read | :stat | :exec).map(need => need.target)
     + started
+}
+
+// The files that were read or run, and weren't changed in any way.
+fn only_read_paths(observed: Set<Need>, started: [List<u8>]) -> List<List<u8>> {
+  claim every path: List<u8> { result.has(path) == is_only_read(path, observed, started) }
+
+  read_or_run =
+    observed.keys().filter(need => need.access is :read | :exec).map(need => need.target) + started
+  read_or_run.filter(path => not possible_changes(path).any(change => observed.has(change)))
+}
+
+spec fn is_only_read(path: [u8], observed: Set<Need>, started: [List<u8>]) -> Bool {
+  (started.has(path)
+      or any need in observed { need.access is :read | :exec and need.target == path })
+    and not any need in observed {
+      need.access is :write | :create | :delete and need.target == path
+    }
 }
 
 // The rules that would let a program make a new kind of change to one of its inputs. A compiler

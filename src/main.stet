@@ -37,10 +37,11 @@ data Learning {
   widen_at: Threshold = 3,   // how many different files earn a rule for their whole folder
   tree_at: Threshold?,       // how many different subfolders earn a rule for all below their folder
   private: List<NamedPath>,  // a path that no * or ** may cover, nor anything below it
+  outputs: List<NamedPath>,  // a folder that's the tool's to fill, as are those below it
 }
 
 fn Learning.widening(self) -> Widening {
-  Widening { folder_at: @widen_at, tree_at: @tree_at, private: @private }
+  Widening { folder_at: @widen_at, tree_at: @tree_at, private: @private, outputs: @outputs }
 }
 
 data PolicyFile {
@@ -52,7 +53,7 @@ type CommandLines = List<Text> where it.size > 0
 
 Options is cli.Cli { action as "COMMAND" }
 Runs is cli.Cli { machines as "-m --machine FILE", commands as "RUN" }
-Learning is cli.Cli { private as "--private PATH" }
+Learning is cli.Cli { private as "--private PATH", outputs as "--output PATH" }
 PolicyFile is cli.Cli { policy as "-p --policy FILE" }
 
 // Each holds the message for the user.

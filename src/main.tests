@@ -951,7 +951,8 @@ test "a private path that no rule would cover changes nothing" with scenarios {
   })
 }
 
-test "a private path that a policy couldn't name exits with 2 before any run" with scenarios {
+test "an option's path that a policy couldn't name exits with 2 before any run" with scenarios {
+  option = each("--private", "--output")
   path = each(
     "/etc/../etc/shadow",
     "",
@@ -972,8 +973,8 @@ test "a private path that a policy couldn't name exits with 2 before any run" wi
     "/" + "a".repeat(4095),
   )
   with_tool(() => {
-    result = sysrec("learn --private /fine --private '{path}' {training}")
-    expect result.exit_code == 2 and result.stdout == "" and result.stderr.contains("--private")
+    result = sysrec("learn {option} /fine {option} '{path}' {training}")
+    expect result.exit_code == 2 and result.stdout == "" and result.stderr.contains(option)
   })
 }
 
@@ -1251,5 +1252,226 @@ test "a --tree-at below 2 exits with 2 before any run" with scenarios {
   with_tool(() => {
     result = sysrec("learn --tree-at {each("1", "0", "-3", "x")} {training}")
     expect result.exit_code == 2 and result.stdout == "" and result.stderr.contains("--tree-at")
+  })
+}
+
+const doc_tool = """
+  file "/src/text" "x"
+  file "/out/d" "x"
+  program /bin/doc
+    sys open, "/src/text", READ
+    sys stat, "/out/d"
+    sys open, "/out/a", WRITE|CREATE|TRUNCATE
+    sys open, "/out/b", WRITE|CREATE|TRUNCATE
+    sys open, "/out/c", WRITE|CREATE|TRUNCATE
+    sys exit, 0
+  end
+  """
+
+test "a page that was only passed to stat doesn't hold back an output folder" with scenarios {
+  stdout = """
+    # run 1, "/bin/doc", exited with 0
+    # 5 rules, with a folder for 3 or more files. 0 failed calls earned nothing.
+
+    call exit                                 # 1 call in 1 run
+      # run 1: [1 /bin/doc] exit(0) = 0
+
+    stat /out/d                               # 1 call in 1 run
+      # run 1: [1 /bin/doc] stat(/out/d) = 1
+
+    read /src/text                            # 1 call in 1 run
+      # run 1: [1 /bin/doc] open(/src/text, READ) = 3
+
+    write /out/*                              # 3 calls in 1 run
+      # run 1: [1 /bin/doc] open(/out/a, WRITE|CREATE|TRUNCATE) = 4
+      # 3 names used: a, b, c
+
+    create /out/*                             # 3 calls in 1 run
+      # run 1: [1 /bin/doc] open(/out/a, WRITE|CREATE|TRUNCATE) = 4
+      # 3 names used: a, b, c
+
+    """
+  with_tool(() => {
+    expect learn_on(doc_tool, "--output {each("/out", "/")} /bin/doc") == CommandResult { stdout }
+  })
+}
+
+test "that page holds back a folder that isn't an output folder" with scenarios {
+  options = each("", "--output /ou", "--output /out/d", "--output /out/en", "--output /src")
+  stdout = """
+    # run 1, "/bin/doc", exited with 0
+    # 9 rules, with a folder for 3 or more files. 0 failed calls earned nothing.
+
+    call exit                                 # 1 call in 1 run
+      # run 1: [1 /bin/doc] exit(0) = 0
+
+    stat /out/d                               # 1 call in 1 run
+      # run 1: [1 /bin/doc] stat(/out/d) = 1
+
+    read /src/text                            # 1 call in 1 run
+      # run 1: [1 /bin/doc] open(/src/text, READ) = 3
+
+    write /out/a                              # 1 call in 1 run
+      # run 1: [1 /bin/doc] open(/out/a, WRITE|CREATE|TRUNCATE) = 4
+    write /out/b                              # 1 call in 1 run
+      # run 1: [1 /bin/doc] open(/out/b, WRITE|CREATE|TRUNCATE) = 5
+    write /out/c                              # 1 call in 1 run
+      # run 1: [1 /bin/doc] open(/out/c, WRITE|CREATE|TRUNCATE) = 6
+
+    create /out/a                             # 1 call in 1 run
+      # run 1: [1 /bin/doc] open(/out/a, WRITE|CREATE|TRUNCATE) = 4
+    create /out/b                             # 1 call in 1 run
+      # run 1: [1 /bin/doc] open(/out/b, WRITE|CREATE|TRUNCATE) = 5
+    create /out/c                             # 1 call in 1 run
+      # run 1: [1 /bin/doc] open(/out/c, WRITE|CREATE|TRUNCATE) = 6
+
+    """
+  with_tool(() => {
+    expect learn_on(doc_tool, "{options} /bin/doc") == CommandResult { stdout }
+  })
+}
+
+test "an output folder is named without a wildcard" with scenarios {
+  with_tool(() => {
+    result = learn_on(doc_tool, "--output '/out/*' /bin/doc")
+    expect result.exit_code == 2 and result.stdout == "" and result.stderr.contains("--output")
+  })
+}
+
+test "a private path holds back an output folder" with scenarios {
+  private = each("/out/d", "/out/missing", "/out", "/")
+  with_tool(() => {
+    expect learn_on(doc_tool, "--output /out --private {private} /bin/doc")
+      == learn_on(doc_tool, "/bin/doc")
+  })
+}
+
+test "an output folder takes enough files for each kind of change" with scenarios {
+  tools = """
+    file "/out/a" "x"
+    file "/out/b" "x"
+    file "/out/d" "x"
+    file "/out/x" "x"
+    file "/out/y" "x"
+    file "/out/z" "x"
+    program /bin/doc
+      sys stat, "/out/d"
+      sys open, "/out/a", WRITE
+      sys open, "/out/b", WRITE
+      sys unlink, "/out/x"
+      sys unlink, "/out/y"
+      sys unlink, "/out/z"
+      sys exit, 0
+    end
+    """
+  stdout = """
+    # run 1, "/bin/doc", exited with 0
+    # 5 rules, with a folder for 3 or more files. 0 failed calls earned nothing.
+
+    call exit                                 # 1 call in 1 run
+      # run 1: [1 /bin/doc] exit(0) = 0
+
+    stat /out/d                               # 1 call in 1 run
+      # run 1: [1 /bin/doc] stat(/out/d) = 1
+
+    write /out/a                              # 1 call in 1 run
+      # run 1: [1 /bin/doc] open(/out/a, WRITE) = 3
+    write /out/b                              # 1 call in 1 run
+      # run 1: [1 /bin/doc] open(/out/b, WRITE) = 4
+
+    delete /out/*                             # 3 calls in 1 run
+      # run 1: [1 /bin/doc] unlink(/out/x) = 0
+      # 3 names used: x, y, z
+
+    """
+  with_tool(() => {
+    expect learn_on(tools, "--output /out /bin/doc") == CommandResult { stdout }
+  })
+}
+
+test "a folder below an output folder is one too, but one with a longer name isn't" with scenarios {
+  tools = """
+    file "/out/en/a" "x"
+    file "/out/en/b" "x"
+    file "/out/en/c" "x"
+    file "/out/en/d" "x"
+    file "/out2/a" "x"
+    file "/out2/b" "x"
+    file "/out2/c" "x"
+    file "/out2/d" "x"
+    program /bin/doc
+      sys stat, "/out/en/d"
+      sys stat, "/out2/d"
+      sys open, "/out/en/a", WRITE
+      sys open, "/out/en/b", WRITE
+      sys open, "/out/en/c", WRITE
+      sys open, "/out2/a", WRITE
+      sys open, "/out2/b", WRITE
+      sys open, "/out2/c", WRITE
+      sys exit, 0
+    end
+    """
+  stdout = """
+    # run 1, "/bin/doc", exited with 0
+    # 7 rules, with a folder for 3 or more files. 0 failed calls earned nothing.
+
+    call exit                                 # 1 call in 1 run
+      # run 1: [1 /bin/doc] exit(0) = 0
+
+    stat /out/en/d                            # 1 call in 1 run
+      # run 1: [1 /bin/doc] stat(/out/en/d) = 1
+    stat /out2/d                              # 1 call in 1 run
+      # run 1: [1 /bin/doc] stat(/out2/d) = 1
+
+    write /out/en/*                           # 3 calls in 1 run
+      # run 1: [1 /bin/doc] open(/out/en/a, WRITE) = 3
+      # 3 names used: a, b, c
+    write /out2/a                             # 1 call in 1 run
+      # run 1: [1 /bin/doc] open(/out2/a, WRITE) = 6
+    write /out2/b                             # 1 call in 1 run
+      # run 1: [1 /bin/doc] open(/out2/b, WRITE) = 7
+    write /out2/c                             # 1 call in 1 run
+      # run 1: [1 /bin/doc] open(/out2/c, WRITE) = 8
+
+    """
+  with_tool(() => {
+    expect learn_on(tools, "--output /nowhere --output /out /bin/doc") == CommandResult { stdout }
+  })
+}
+
+test "an output folder is spelled with %XX, and counts the files of all the runs" with scenarios {
+  tools = """
+    file "/my site/a" "x"
+    file "/my site/b" "x"
+    file "/my site/d" "x"
+    program /bin/doc
+      sys open, "/my site/a", WRITE
+      sys exit, 0
+    end
+    program /bin/index
+      sys stat, "/my site/d"
+      sys open, "/my site/b", WRITE
+      sys exit, 0
+    end
+    """
+  stdout = """
+    # run 1, "/bin/doc", exited with 0
+    # run 2, "/bin/index", exited with 0
+    # 3 rules, with a folder for 2 or more files. 0 failed calls earned nothing.
+
+    call exit                                 # 2 calls in 2 runs
+      # run 1: [1 /bin/doc] exit(0) = 0
+
+    stat /my%20site/d                         # 1 call in 1 run
+      # run 2: [1 /bin/index] stat(/my%20site/d) = 1
+
+    write /my%20site/*                        # 2 calls in 2 runs
+      # run 1: [1 /bin/doc] open(/my%20site/a, WRITE) = 3
+      # 2 names used: a, b
+
+    """
+  with_tool(() => {
+    expect learn_on(tools, "--widen-at 2 --output /my%20site /bin/doc /bin/index")
+      == CommandResult { stdout }
   })
 }

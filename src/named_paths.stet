@@ -28,7 +28,10 @@ pub fn NamedPath.is_exposed_by(self, rule: Rule) -> Bool {
     if rule.scope is not :exact and rule.covers(need) and @takes_in(need.target) { result }
   }
 
-  rule.covers(Need { access: rule.access, target: @path })
-    or @path == "/".bytes
-    or (rule.target.starts_with(@path) and rule.target.get(@path.size) == '/')
+  rule.covers(Need { access: rule.access, target: @path }) or @takes_in_folder(rule.target)
+}
+
+// Whether a folder is this path, or below it. The folder is given with its final slash.
+pub fn NamedPath.takes_in_folder(self, folder: [u8]) -> Bool {
+  @path == "/".bytes or (folder.starts_with(@path) and folder.get(@path.size) == '/')
 }

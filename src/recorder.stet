@@ -118,10 +118,11 @@ fn Recorder.rules(self, widening: Widening) -> List<(Rule, List<Need>)> {
   rules
 }
 
-// Rules 1 to 4, 8, 11 and 12 of NOTES.md, for the calls that were recorded.
+// Rules 1 to 4, 8, 11, 12 and 14 of NOTES.md, for the calls that were recorded.
 pub spec fn Recorder.justifies(self, rules: [Rule], widening: Widening) -> Bool {
   allows_all(rules, @history)
-    and protects_inputs(rules, @history, @started)
+    and protects_inputs(rules, @history, @started, widening)
+    and protects_what_was_only_read(rules, @history, @started)
     and widens_only_with_enough_files(rules, @history, widening.folder_at)
     and has_trees_only_with_enough_uses(rules, @history, widening)
     and has_a_use_for_each(rules, @history)
@@ -132,13 +133,37 @@ spec fn allows_all(rules: [Rule], history: [Use]) -> Bool {
   every use in history { is_allowed(rules, use.need) }
 }
 
-// A file that was read or run may be changed only in the ways that it was.
-spec fn protects_inputs(rules: [Rule], history: [Use], started: [List<u8>]) -> Bool {
+// Only an output folder's rule may let an input be changed in a way that it wasn't.
+spec fn protects_inputs(
+  rules: [Rule],
+  history: [Use],
+  started: [List<u8>],
+  widening: Widening,
+) -> Bool {
   every change: Need {
     if change.access is :write | :create | :delete and is_input(change.target, history, started) {
-      not is_allowed(rules, change) or any use in history { use.need == change }
+      (any use in history { use.need == change }) or every rule in rules {
+        not rule.covers(change) or any output in widening.outputs { output.takes_in(rule.target) }
+      }
     }
   }
+}
+
+// Wherever it is, a file that was read or run may be changed only if it was, in some way.
+spec fn protects_what_was_only_read(rules: [Rule], history: [Use], started: [List<u8>]) -> Bool {
+  every change: Need {
+    if change.access is :write | :create | :delete
+        and is_read_or_run(change.target, history, started) {
+      not is_allowed(rules, change) or any use in history {
+        use.need.access is :write | :create | :delete and use.need.target == change.target
+      }
+    }
+  }
+}
+
+spec fn is_read_or_run(path: [u8], history: [Use], started: [List<u8>]) -> Bool {
+  started.has(path)
+    or any use in history { use.need.access is :read | :exec and use.need.target == path }
 }
 
 spec fn is_input(path: [u8], history: [Use], started: [List<u8>]) -> Bool {

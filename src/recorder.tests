@@ -1,4 +1,5 @@
 import ./kernel { Limits }
+import ./named_paths { NamedPath }
 import ./programs { machine_with, main_command }
 import ./samples { widen_at }
 import ./trainings { File, all_files }
@@ -132,7 +133,7 @@ fn tree_policy(source: Str) -> Text {
   recorded([source], files).policy(Widening { folder_at: 3, tree_at: 3 })
 }
 
-fn in_each_subfolder(step: Str) -> Text {
+fn for_three_names(step: Str) -> Text {
   ["a", "b", "c"].map(name => step.replace("?", name) + ";").join("")
 }
 
@@ -147,22 +148,22 @@ test "a rename doesn't count as a subfolder for reading, but is evidence for the
 }
 
 test "using a subfolder itself counts only for the calls that take folders" {
-  expect wildcards(in_each_subfolder(`sys chdir, "/d/?"`)) == ["chdir /d/**"]
-  expect wildcards(in_each_subfolder(`sys list, "d/?", 0, buffer, 64`)) == ["list /d/**"]
-  expect wildcards(in_each_subfolder(`sys mkdir, "d/?2"; sys rmdir, "d/?2"`))
+  expect wildcards(for_three_names(`sys chdir, "/d/?"`)) == ["chdir /d/**"]
+  expect wildcards(for_three_names(`sys list, "d/?", 0, buffer, 64`)) == ["list /d/**"]
+  expect wildcards(for_three_names(`sys mkdir, "d/?2"; sys rmdir, "d/?2"`))
     == ["mkdir /d/**", "rmdir /d/**"]
-  expect wildcards(in_each_subfolder(`sys open, "d/?2", WRITE|CREATE`))
+  expect wildcards(for_three_names(`sys open, "d/?2", WRITE|CREATE`))
     == ["write /d/*", "create /d/*"]
 }
 
 test "a tree's own folder keeps its exact rule" {
-  source = `sys chdir, "/d"; sys chdir, "/";` + in_each_subfolder(`sys chdir, "/d/?"`)
+  source = `sys chdir, "/d"; sys chdir, "/";` + for_three_names(`sys chdir, "/d/?"`)
   expect policy_text.parse(tree_policy(source)).map(rule => policy_text.rule_text(rule))
     == ["chdir /", "chdir /d", "chdir /d/**"]
 }
 
 test "an input at any depth stops a tree, for just the changes that weren't made to it" {
-  changes = in_each_subfolder(`sys open, "d/?/f", WRITE|CREATE; sys unlink, "d/?/f"`)
+  changes = for_three_names(`sys open, "d/?/f", WRITE|CREATE; sys unlink, "d/?/f"`)
   input = each(`sys stat, "d/a/g";`, `sys open, "d/a/g", READ;`)
   expect wildcards(changes) == ["write /d/**", "create /d/**", "delete /d/**"]
   expect wildcards(input + changes).is_empty()
@@ -170,12 +171,12 @@ test "an input at any depth stops a tree, for just the changes that weren't made
 }
 
 test "so does the program that a run starts with" {
-  source = in_each_subfolder(`sys mkdir, "bin/?"; sys open, "bin/?/log", WRITE|CREATE`)
+  source = for_three_names(`sys mkdir, "bin/?"; sys open, "bin/?/log", WRITE|CREATE`)
   expect wildcards(source) == ["mkdir /bin/**"]
 }
 
 test "outputs that begin at one temporary name earn no tree" {
-  saves = in_each_subfolder(`sys open, "new", WRITE|CREATE; sys rename, "new", "d/?/f"`)
+  saves = for_three_names(`sys open, "new", WRITE|CREATE; sys rename, "new", "d/?/f"`)
   expect wildcards(saves).is_empty()
 }
 
@@ -184,6 +185,47 @@ test "a tree takes as many files as subfolders, even if a folder takes fewer" {
   recorder = recorded([source], `file /d/a/f ""; file /d/b/f ""; folder /d/c`)
   expect recorder.policy(Widening { folder_at: 2, tree_at: 2 }).contains("stat /d/**")
   expect not recorder.policy(Widening { folder_at: 2, tree_at: 3 }).contains("*")
+}
+
+fn with_output(path: Str) -> Widening {
+  Widening { folder_at: 3, outputs: [NamedPath { path: path.bytes }] }
+}
+
+// The wildcards that are earned with --output /out, if one run makes and deletes three pages there,
+// and another runs `source`.
+fn output_wildcards(source: Str) -> List<Text> {
+  pages = for_three_names(`sys open, "out/?", WRITE|CREATE; sys unlink, "out/?"`)
+  recorder = recorded([pages, source], "program /out/old; sys exit, 0; end")
+  policy_text.parse(recorder.policy(with_output("/out")))
+    .filter(rule => rule.scope is not :exact)
+    .map(rule => policy_text.rule_text(rule))
+}
+
+test "a file that was only read or run holds back even an output folder" {
+  look = each("", `sys stat, "out/old";`, `sys open, "out/old", WRITE|CREATE|EXCLUSIVE;`)
+  use = each(
+    `sys open, "out/old", READ`,
+    `sys open, "out/old", READ|WRITE`,
+    `sys exec, "out/old", ""`,
+  )
+  expect output_wildcards(look + use).is_empty()
+}
+
+test "a tool that's in its own output folder may not overwrite its program" {
+  pages = for_three_names(`sys open, "bin/?", WRITE|CREATE`)
+  expect recorded([pages]).policy(with_output(each("/bin", "/"))) == learned(pages)
+  expect not learned(pages).contains("*")
+}
+
+test "a file that was read, and changed in any way, doesn't hold back an output folder" {
+  change = each(
+    `sys open, "out/old", WRITE`,
+    `sys open, "out/old", READ|WRITE|CREATE`,
+    `sys unlink, "out/old"`,
+    `sys rename, "out/old", "moved"`,
+  )
+  expect output_wildcards(`sys open, "out/old", READ;` + change)
+    == ["write /out/*", "create /out/*", "delete /out/*"]
 }
 
 type Step =
