@@ -130,10 +130,11 @@ pub fn draft(
     }
   })
 
-  trees = whole_trees.earned(observed, too_wide, renames, widening)
+  trees = whole_trees.earned(observed, too_wide, too_wide_for_outputs, renames, widening)
   prove every tree in trees {
     every change: Need {
-      if tree.covers(change) { not too_wide.has(widest_rule(change)) }
+      barred = if widening.is_for_output(tree) { too_wide_for_outputs } else { too_wide }
+      if tree.covers(change) { not barred.has(widest_rule(change)) }
     }
   } by {
     if tree.covers(change) { prove whole_trees.is_inside(widest_rule(change), tree) }

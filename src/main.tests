@@ -1475,3 +1475,42 @@ test "an output folder is spelled with %XX, and counts the files of all the runs
       == CommandResult { stdout }
   })
 }
+
+test "an output folder earns a tree, but its unchanged page holds back the one above"
+    with scenarios {
+  tools = """
+    file "/w/out/en/a" "x"
+    file "/w/out/en/b" "x"
+    file "/w/out/fr/a" "x"
+    file "/w/log/last" "x"
+    file "/w/out/fr/b" "x"
+    program /bin/doc
+      sys stat, "/w/out/fr/b"
+      sys open, "/w/out/en/a", WRITE
+      sys open, "/w/out/en/b", WRITE
+      sys open, "/w/out/fr/a", WRITE
+      sys open, "/w/log/last", WRITE
+      sys exit, 0
+    end
+    """
+  stdout = """
+    # run 1, "/bin/doc", exited with 0
+    # 4 rules, with a folder for 3 or more files and a tree for 2 or more subfolders. 0 failed calls earned nothing.
+
+    call exit                                 # 1 call in 1 run
+      # run 1: [1 /bin/doc] exit(0) = 0
+
+    stat /w/out/fr/b                          # 1 call in 1 run
+      # run 1: [1 /bin/doc] stat(/w/out/fr/b) = 1
+
+    write /w/log/last                         # 1 call in 1 run
+      # run 1: [1 /bin/doc] open(/w/log/last, WRITE) = 6
+    write /w/out/**                           # 3 calls in 1 run
+      # run 1: [1 /bin/doc] open(/w/out/en/a, WRITE) = 3
+      # 2 subfolders used: en, fr
+
+    """
+  with_tool(() => {
+    expect learn_on(tools, "--tree-at 2 --output /w/out /bin/doc") == CommandResult { stdout }
+  })
+}

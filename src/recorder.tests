@@ -187,8 +187,8 @@ test "a tree takes as many files as subfolders, even if a folder takes fewer" {
   expect not recorder.policy(Widening { folder_at: 2, tree_at: 3 }).contains("*")
 }
 
-fn with_output(path: Str) -> Widening {
-  Widening { folder_at: 3, outputs: [NamedPath { path: path.bytes }] }
+fn with_output(path: Str, tree_at: draft.Threshold? = none) -> Widening {
+  Widening { folder_at: 3, tree_at, outputs: [NamedPath { path: path.bytes }] }
 }
 
 // The wildcards that are earned with --output /out, if one run makes and deletes three pages there,
@@ -226,6 +226,22 @@ test "a file that was read, and changed in any way, doesn't hold back an output 
   )
   expect output_wildcards(`sys open, "out/old", READ;` + change)
     == ["write /out/*", "create /out/*", "delete /out/*"]
+}
+
+test "a file that was only read holds back an output folder's tree from any depth" {
+  files = for_three_names(`file /d/?/f ""`) + `file /d/z/deep/old ""`
+  pages = for_three_names(`sys open, "d/?/f", WRITE`) + `sys stat, "d/z/deep/old"`
+  widening = with_output(each("/d", "/"), tree_at: 3)
+  expect recorded([pages], files).policy(widening).contains("write /d/** ")
+  expect not recorded([pages, `sys open, "d/z/deep/old", READ`], files)
+    .policy(widening)
+    .contains("*")
+}
+
+test "the root earns no tree as an output folder" {
+  pages = for_three_names(`sys mkdir, "?2"; sys open, "?2/f", WRITE|CREATE`)
+  own_program = `sys open, "bin/main", WRITE`  // Otherwise that would hold the root back.
+  expect not recorded([pages, own_program]).policy(with_output("/", tree_at: 3)).contains("*")
 }
 
 type Step =

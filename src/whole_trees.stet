@@ -6,15 +6,17 @@ import ./names
 import ./policy { Need, Rule }
 
 // Returns the highest trees that are earned, in a policy's order. `too_wide` has the rules for
-// folders that would allow a new kind of change to an input.
+// folders that would allow a new kind of change to an input. An output folder's tree is judged by
+// `too_wide_for_outputs` in its place.
 pub fn earned(
   observed: Set<Need>,
   too_wide: Set<Rule>,
+  too_wide_for_outputs: Set<Rule>,
   renames: Renames,
   widening: Widening,
 ) -> List<Rule> {
   claim every tree in result {
-    is_permitted(tree, too_wide.keys(), widening)
+    is_permitted(tree, too_wide.keys(), too_wide_for_outputs.keys(), widening)
       and widening.tree_at is some(count)
       and has_enough_uses(tree, observed.keys(), renames, count, widening.folder_at)
   }
@@ -25,6 +27,8 @@ pub fn earned(
     widening,
     renames,
     too_wide: too_wide.keys().sorted_by(rule => (Int(rule.access), rule.target[..])),
+    too_wide_for_outputs: too_wide_for_outputs.keys()
+      .sorted_by(rule => (Int(rule.access), rule.target[..])),
   }
 
   // Sorting brings together all that's below each folder.
@@ -54,8 +58,9 @@ type Search {
   widening: read Widening,
   renames: read Renames,
   too_wide: List<Rule>,
+  too_wide_for_outputs: List<Rule>,
 }
-  claim policy.is_in_order(@too_wide)
+  claim policy.is_in_order(@too_wide) and policy.is_in_order(@too_wide_for_outputs)
 
 // Returns `tree` if it's earned, and otherwise the highest trees inside it that are. `counted` has
 // the needs that count toward it, in order.
@@ -68,7 +73,7 @@ fn Search.highest(self, tree: Rule, counted: [Need]) -> List<Rule> {
 
   if tree.target != "/".bytes
       and subfolders_used(tree, counted).size >= @tree_at
-      and not @takes_in_too_wide(tree)
+      and not @is_held_back(tree)
       and not @widening.would_expose(tree) {
     // No lower folder has more files than this one, so each need's files are counted only once.
     is_enough = draft.count_files(counted, @renames) >= max(@tree_at, @widening.folder_at)
@@ -90,13 +95,22 @@ fn Search.highest(self, tree: Rule, counted: [Need]) -> List<Rule> {
 }
 
 // Whether the tree's own folder, or any below it, is too wide for that kind of access.
-fn Search.takes_in_too_wide(self, tree: Rule) -> Bool {
-  claim result == any rule in @too_wide { is_inside(rule, tree) }
+fn Search.is_held_back(self, tree: Rule) -> Bool {
+  if @widening.is_for_output(tree) {
+    takes_in_any(tree, @too_wide_for_outputs)
+  } else {
+    takes_in_any(tree, @too_wide)
+  }
+}
 
-  at = @too_wide.partition_point(
+fn takes_in_any(tree: Rule, rules: [Rule]) -> Bool {
+  proved require policy.is_in_order(rules)
+  claim result == any rule in rules { is_inside(rule, tree) }
+
+  at = rules.partition_point(
     rule => (Int(rule.access), rule.target[..]) < (Int(tree.access), tree.target[..])
   )
-  @too_wide.get(at) is some(rule)
+  rules.get(at) is some(rule)
     and rule.access == tree.access
     and rule.target.starts_with(tree.target)
 }
