@@ -2,7 +2,7 @@
 import server/scenarios { CommandResult, run_command, write_file }
 import ./calls
 import ./samples { exact, need }
-import ./trainings { Plans, Use, all_files, is_read_or_run, is_used }
+import ./trainings { Plans, Use, all_files, is_only_read_or_run, is_read_or_run, is_used }
 
 const small_machine = """
   file /src/a "one"
@@ -1512,5 +1512,26 @@ test "an output folder earns a tree, but its unchanged page holds back the one a
     """
   with_tool(() => {
     expect learn_on(tools, "--tree-at 2 --output /w/out /bin/doc") == CommandResult { stdout }
+  })
+}
+
+test "an output folder widens with enough files, unless one was only read or run" (plans: Plans)
+    with scenarios {
+  with_tool(() => {
+    tools = trainings.machine_file(plans)
+    runs = "--widen-at 2 {trainings.operands(plans)}"
+    plain = policy_text.parse(learn_on(tools, runs).stdout)
+    rules = policy_text.parse(learn_on(tools, "--output /d {runs}").stdout)
+    pages = all_files().filter(file => file.folder == :below)
+    for use in Use.all {
+      widens = use.is_change
+        and pages.count(page => is_used(plans, use, page)) >= 2
+        and not pages.any(page => is_only_read_or_run(plans, page))
+      for file in all_files() {
+        asked = need(use.access, file.path())
+        expect policy.allows(rules, asked)
+          == (policy.allows(plain, asked) or (widens and pages.has(file)))
+      }
+    }
   })
 }

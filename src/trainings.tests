@@ -41,6 +41,13 @@ pub fn is_used(plans: [Plan], use: Use, file: File) -> Bool {
   )
 }
 
+pub fn is_only_read_or_run(plans: [Plan], file: File) -> Bool {
+  (plans.any(plan => plan.program == file)
+      or is_used(plans, :exec, file)
+      or is_used(plans, :read, file))
+    and not Use.all.any(use => use.is_change and is_used(plans, use, file))
+}
+
 pub fn is_read_or_run(plans: [Plan], file: File) -> Bool {
   plans.any(plan => plan.program == file)
     or [Use.exec, :stat, :read].any(use => is_used(plans, use, file))
