@@ -106,38 +106,34 @@ pub fn draft(
     }
   }
 
-  too_wide = rules_over_inputs(input_paths(observed, started), observed)
-  prove every seen in observed {
-    if seen.access is :read | :stat | :exec {
-      every change in possible_changes(seen.target) {
-        observed.has(change) or too_wide.has(widest_rule(change))
-      }
-    }
+  inputs = input_paths(observed, started)
+  too_wide = rules_over_inputs(inputs, observed)
+  only_read: List<List<u8>> = if widening.outputs.is_empty() {
+    []
+  } else {
+    only_read_paths(observed, started)
   }
 
-  too_wide_for_outputs = if widening.outputs.is_empty() {
-    Set<Rule>()
-  } else {
-    rules_over_inputs(only_read_paths(observed, started), observed)
-  }
+  too_wide_for_outputs = rules_over_inputs(only_read, observed)
 
   var folders = earned_rules(observed, renames, widening)
   folders.retain(rule => {
-    if widening.is_for_output(rule) {
-      not too_wide_for_outputs.has(rule)
-    } else {
-      not too_wide.has(rule)
-    }
+    barred = if widening.is_for_output(rule) { too_wide_for_outputs } else { too_wide }
+    not barred.has(rule)
   })
 
   trees = whole_trees.earned(observed, too_wide, too_wide_for_outputs, renames, widening)
-  prove every tree in trees {
-    every change: Need {
-      barred = if widening.is_for_output(tree) { too_wide_for_outputs } else { too_wide }
-      if tree.covers(change) { not barred.has(widest_rule(change)) }
+  prove every rule: Rule {
+    if folders.has(rule) or trees.has(rule) {
+      if widening.is_for_output(rule) {
+        spares(rule, only_read, observed)
+      } else {
+        spares(rule, inputs, observed)
+      }
     }
   } by {
-    if tree.covers(change) { prove whole_trees.is_inside(widest_rule(change), tree) }
+    clear_rule_spares(rule, only_read, observed, too_wide_for_outputs)
+    clear_rule_spares(rule, inputs, observed, too_wide)
   }
 
   observed.keys().group_by(need => {
@@ -150,7 +146,8 @@ pub fn draft(
 // The rules for folders in which enough different files were used, and that hold nothing private.
 fn earned_rules(observed: Set<Need>, renames: Renames, widening: Widening) -> Set<Rule> {
   claim every rule in result {
-    is_enough(observed.keys().filter(need => rule.covers(need)), renames, widening.folder_at)
+    rule.scope is :folder
+      and is_enough(observed.keys().filter(need => rule.covers(need)), renames, widening.folder_at)
       and not widening.would_expose(rule)
   }
 
@@ -164,7 +161,8 @@ fn earned_rules(observed: Set<Need>, renames: Renames, widening: Widening) -> Se
   var earned = Set<Rule>()
   for widest, group in neighbors {
     invariant every rule in earned {
-      is_enough(needs.filter(need => rule.covers(need)), renames, threshold)
+      rule.scope is :folder
+        and is_enough(needs.filter(need => rule.covers(need)), renames, threshold)
         and not widening.would_expose(rule)
     }
 
@@ -274,6 +272,51 @@ fn rules_over_inputs(inputs: [List<u8>], observed: Set<Need>) -> Set<Rule> {
   }
 
   rules
+}
+
+// The rule allows no new kind of change to any of these files.
+spec fn spares(rule: Rule, paths: [List<u8>], observed: Set<Need>) -> Bool {
+  every change: Need {
+    if change.access is :write | :create | :delete and paths.has(change.target) {
+      observed.has(change) or not rule.covers(change)
+    }
+  }
+}
+
+// A wildcard spares the inputs if it stays clear of the folders that are too wide for them.
+proof fn clear_rule_spares(
+  rule: Rule,
+  inputs: [List<u8>],
+  observed: Set<Need>,
+  too_wide: Set<Rule>,
+) {
+  require every input in inputs {
+    every change in possible_changes(input) {
+      observed.has(change) or too_wide.has(widest_rule(change))
+    }
+  }
+
+  claim if rule.scope is :folder and not too_wide.has(rule) { spares(rule, inputs, observed) }
+  claim if rule.scope is :tree
+      and not any folder in too_wide { whole_trees.is_inside(folder, rule) } {
+    spares(rule, inputs, observed)
+  }
+
+  prove every change: Need {
+    if change.access is :write | :create | :delete and inputs.has(change.target) {
+      observed.has(change) or too_wide.has(widest_rule(change))
+    }
+  } by {
+    if change.access is :write | :create | :delete {
+      prove possible_changes(change.target).has(change)
+    }
+  }
+
+  prove every change: Need {
+    if rule.scope is :tree and rule.covers(change) {
+      whole_trees.is_inside(widest_rule(change), rule)
+    }
+  }
 }
 
 // Returns each way to change a file.

@@ -33,5 +33,7 @@ pub fn NamedPath.is_exposed_by(self, rule: Rule) -> Bool {
 
 // Whether a folder is this path, or below it. The folder is given with its final slash.
 pub fn NamedPath.takes_in_folder(self, folder: [u8]) -> Bool {
-  @path == "/".bytes or (folder.starts_with(@path) and folder.get(@path.size) == '/')
+  claim if folder.last() == '/' { result == @takes_in(folder) }
+
+  folder.starts_with(@path) and (@path == "/".bytes or folder.get(@path.size) == '/')
 }

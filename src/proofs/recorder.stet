@@ -55,6 +55,8 @@ proof fn draft_is_justified(recorder: Recorder, widening: Widening, rules: [Rule
     }
   }
 
+  prove protects_inputs(rules, history, recorder.started, widening)
+  prove protects_what_was_only_read(rules, history, recorder.started)
   prove protects_private_paths(rules, history, widening)
 }
 
