@@ -301,22 +301,6 @@ proof fn clear_rule_spares(
       and not any folder in too_wide { whole_trees.is_inside(folder, rule) } {
     spares(rule, inputs, observed)
   }
-
-  prove every change: Need {
-    if change.access is :write | :create | :delete and inputs.has(change.target) {
-      observed.has(change) or too_wide.has(widest_rule(change))
-    }
-  } by {
-    if change.access is :write | :create | :delete {
-      prove possible_changes(change.target).has(change)
-    }
-  }
-
-  prove every change: Need {
-    if rule.scope is :tree and rule.covers(change) {
-      whole_trees.is_inside(widest_rule(change), rule)
-    }
-  }
 }
 
 // Returns each way to change a file.
