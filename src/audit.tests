@@ -1,8 +1,8 @@
 import ./calls
 import ./draft { Widening }
 import ./kernel { Limits }
-import ./names
 import ./named_paths { NamedPath }
+import ./names
 import ./programs { machine_with, main_command }
 import ./recorder { Recorder }
 import ./samples { widen_at }

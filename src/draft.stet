@@ -1,7 +1,7 @@
 // Generalizes what the training runs needed into a short list of rules.
+import ./named_paths { NamedPath }
 import ./names
 import ./policy { Need, Rule }
-import ./named_paths { NamedPath }
 import ./whole_trees
 
 // How many different files or subfolders it takes to earn a wider rule.

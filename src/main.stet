@@ -7,9 +7,9 @@ import ./disk { Growth }
 import ./draft { Threshold, Widening }
 import ./kernel { Command, Limits, Unfinished }
 import ./machine { Machine }
+import ./named_paths { NamedPath }
 import ./policy { Rule }
 import ./policy_text
-import ./named_paths { NamedPath }
 import ./recorder { Recorder }
 import ./syntax { SyntaxError }
 import ./trace_text

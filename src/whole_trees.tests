@@ -1,6 +1,6 @@
 import random { Rng }
-import ./policy { Access }
 import ./named_paths { NamedPath }
+import ./policy { Access }
 
 // "a-b" sorts between "a" and what's inside "a".
 table Name | text: Str {
