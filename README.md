@@ -77,7 +77,7 @@ In this example, `doc` calls `stat` on four pages in /out, writes three, and lea
 
 `--output PATH` makes PATH, and every folder below it, an output folder. A file there doesn't hold back that folder's `*` or `**` for `write`, `create` or `delete` if it was only passed to `stat`, or if it was changed in any way. The rule still takes as many files as usual. The option can be repeated, and is spelled as a policy's exact path is.
 
-A file that the runs only read or ran, such as a template or the tool itself, does still hold an output folder back, since a wildcard would let it be overwritten. So does a private path.
+A file that the runs only read or ran, such as a template or the tool itself, does still hold an output folder back, since a wildcard would let it be overwritten. So does a private path. But opening a file with CREATE counts as changing it, even if it's already there and is only read, so that file may be overwritten or deleted unless you make it private.
 
 ## Policies
 
@@ -98,23 +98,25 @@ A rename needs `read` and `delete` on its source, and `write` and `create` on it
 
 ## What's proved and what's tested
 
-The proofs run from a traced call to the printed policy, and from a policy's text to `check`'s exit code. They take the tracer's word for which file a call used and whether it was the run's own, and they're about runs that don't crash the command itself.
+The proofs run from a traced call to the printed policy, and from a policy's text to `check`'s verdict. They take the tracer's word for which file a call used and whether it was the run's own, and they're about runs that don't crash the command itself.
+
+Below, a path counts as read, written and so on when a successful call needed that kind of rule for it, even if no byte changed. So opening an existing file with CREATE counts as creating it, and opening it for writing alone counts as writing it. A failed call, such as a `stat` of a missing file, earns nothing and protects nothing.
 
 ### Proved
 - **Paths.** Resolving a path gives the place that it names, and no place has two spellings. Every path in a decoded call is resolved and within the limit on length, and a machine file can't add a longer one.
 - **Needs.** A call needs just what the table above says, on just the path that it names or that its handle was traced to. So reading never earns writing.
 - **Learning.** For the calls that were recorded, and the rules that are read back from the printed policy:
-  - Every call that succeeded is allowed. Each rule has one behind it, of the same kind, and a failed call earns nothing.
-  - A path that was read, run or passed to `stat` can be written, created or deleted only if that was seen too, even under a `*` or a `**`, unless that rule is for a folder at or below an `--output` path. That includes the program that a run starts with.
-  - Even in an output folder, a path that was read or run, and never written, created or deleted, can't be changed in any of those ways.
+  - Every call that succeeded is allowed. Each rule has such a call behind it, of the same kind.
+  - A path that was read, run or passed to `stat` can be written, created or deleted only if a training run did that to it too. Only an output folder's `*` or `**` can allow more. The program that a run starts with counts as run.
+  - Even in an output folder, a path that was read or run, and never written, created or deleted, can't be changed in any of those ways. But a file there that was opened with CREATE, and then only read, isn't protected.
   - A folder gets a `*` only for `stat`, `read`, `write`, `create` or `delete`, and only when enough different files in it were used in that way, at enough different paths. A file that was traced through renames counts once. For `read`, a use counts only if it opened the file for reading or read it, so a rename never does.
   - A folder gets a `**` only with `--tree-at`, and only when enough different direct subfolders, and enough different files and paths below it, were used in that way. Uses count as they do for a `*`. `/` never gets one, and nor does `exec`.
   - At or below a private path, all that's allowed is what a successful call needed on that very path.
-- **Printing.** The policy's text has the drafted rules and no others, whatever is in a name or in the evidence. Names and calls are shown in printable ASCII. All else that `learn` prints is comments, and it prints no policy if a run doesn't finish.
+- **Printing.** The policy's text has the drafted rules and no others, whatever is in a name or in the evidence. The rules, and the calls that are quoted as evidence, are in printable ASCII. All else that `learn` prints is comments, and it prints no policy if a run doesn't finish.
 - **Reading.** If a policy is accepted, its rules are just those that its lines spell. None of them allows a call that couldn't be decoded. A private path or an output path is read just as a rule's exact path is.
-- **Checking.** The decision tree allows just what the rules do. A lookup in it always ends, can't crash and allocates nothing. `check` counts a call as refused just when it succeeded and no rule allows something that it needs, and a finished check exits with 0 just when there's no such call. It gives no verdict unless every run finishes, but once a call is refused, it prints its report however the runs end.
-- **The disk.** Once it's given a limit, the total size of its files never passes that, including the deleted ones that it still holds. A write is refused for lack of room only if it would pass the limit, and then the disk is unchanged.
-- No program can crash the processor or the decoding of a call.
+- **Checking.** The decision tree allows just what the rules do. A lookup in it always ends, can't crash and allocates nothing. `check` counts a call as refused just when it succeeded and no rule allows something that it needs, and its verdict is a pass just when there's no such call. It gives no verdict unless every run finishes, but once a call is refused, it prints its report however the runs end.
+- **The disk.** The total size of the simulated files, including deleted ones that are still open, never passes the disk's limit. A write is refused for lack of room only if it would pass the limit, and then the disk is unchanged.
+- **Bad programs.** Whatever is in a program's memory, running its instructions and decoding its calls can't crash the command.
 
 The compiler checks that a simulated run reaches nothing outside itself, and the command's limits let it read only the files that you name.
 
@@ -126,11 +128,12 @@ The compiler checks that a simulated run reaches nothing outside itself, and the
 - That each run gets its limit from `--max-disk` and ends at a refused write, and when a deleted file's space is freed. Generated runs have to end at the same call as a plain model.
 - That the kernel changes a file only for a call that needs that kind of change.
 - That the command passes every call to the recorder or the check, along with the starting programs, the options and the policy file's rules.
+- That the command turns `check`'s verdict, a bad file or an unfinished run into the right exit code.
 - That a folder does widen when it should, and that the order of the runs doesn't change the rules. For generated sets of runs, the printed policy has to allow just the uses of files that a plain model does, and stay the same when the runs are reversed.
 - That a tree is learned when it should be, that the highest one replaces the rules below it, and that a private path stops no more than it has to. Generated sets of uses have to earn just the rules that a plain model gives, in either order.
 - That an output folder widens when it should, against plain models, and that `--output` changes nothing but `write`, `create` and `delete` below its paths. Generated trainings are learned with and without it, and the policies compared.
 - Which rules are errors because no call could match them, and that `learn` never prints one. Generated programs have to pass their own policy, and fail it if any one rule is dropped.
-- The evidence's counts and examples, the text of `check`'s report, and what `trace` and `tree` print.
+- The evidence's counts, examples and lists of names, the text of `check`'s report, and what `trace` and `tree` print.
 - The assembler, the processor's results and the rest of the kernel.
 
 ### Checked as it runs
