@@ -1535,3 +1535,145 @@ test "an output folder widens with enough files, unless one was only read or run
     }
   })
 }
+
+// It opens /out/d as a database library would, and only reads it.
+const database_tool = """
+  file /out/d "db"
+  program /bin/t
+    sys open, "/out/d", READ|WRITE|CREATE
+    sys read, 3, 4096, 2
+    sys open, "/out/a", WRITE|CREATE
+    sys open, "/out/b", WRITE|CREATE
+    sys open, "/out/c", WRITE|CREATE
+    sys unlink, "/out/a"
+    sys unlink, "/out/b"
+    sys unlink, "/out/c"
+    sys exit, 0
+  end
+  program /bin/u
+    sys open, "/out/d", READ|WRITE
+    sys write, 3, "x", 1
+    sys exit, 0
+  end
+  """
+
+test "a file that's opened with CREATE and only read can't be emptied or deleted" with scenarios {
+  stdout = """
+    # run 1, "/bin/t", exited with 0
+    # 9 rules, with a folder for 3 or more files. 0 failed calls earned nothing.
+
+    call exit                                 # 1 call in 1 run
+      # run 1: [1 /bin/t] exit(0) = 0
+
+    read /out/d                               # 2 calls in 1 run
+      # run 1: [1 /bin/t] open(/out/d, READ|WRITE|CREATE) = 3
+
+    write /out/a                              # 1 call in 1 run
+      # run 1: [1 /bin/t] open(/out/a, WRITE|CREATE) = 4
+    write /out/b                              # 1 call in 1 run
+      # run 1: [1 /bin/t] open(/out/b, WRITE|CREATE) = 5
+    write /out/c                              # 1 call in 1 run
+      # run 1: [1 /bin/t] open(/out/c, WRITE|CREATE) = 6
+
+    create /out/*                             # 4 calls in 1 run
+      # run 1: [1 /bin/t] open(/out/d, READ|WRITE|CREATE) = 3
+      # 4 names used: d, a, b, c
+
+    delete /out/a                             # 1 call in 1 run
+      # run 1: [1 /bin/t] unlink(/out/a) = 0
+    delete /out/b                             # 1 call in 1 run
+      # run 1: [1 /bin/t] unlink(/out/b) = 0
+    delete /out/c                             # 1 call in 1 run
+      # run 1: [1 /bin/t] unlink(/out/c) = 0
+
+    """
+  attack = """
+    program /bin/t
+      sys open, "/out/d", WRITE|TRUNCATE
+      sys unlink, "/out/d"
+    end
+    """
+  with_tool(() => {
+    learned = learn_on(database_tool, "--output /out /bin/t")
+    write_file("policy", learned.stdout)
+    write_file("update", attack)
+    checked = sysrec("check -p policy -m tools -m update /bin/t")
+    expect checked.exit_code == 1
+    expect checked.stdout.contains("\nrefused: write /out/d ")
+    expect checked.stdout.contains("\nrefused: delete /out/d ")
+    expect learned == CommandResult { stdout }
+  })
+}
+
+test "that file holds nothing back once another run writes it" with scenarios {
+  stdout = """
+    # run 1, "/bin/t", exited with 0
+    # run 2, "/bin/u", exited with 0
+    # 5 rules, with a folder for 3 or more files. 0 failed calls earned nothing.
+
+    call exit                                 # 2 calls in 2 runs
+      # run 1: [1 /bin/t] exit(0) = 0
+
+    read /out/d                               # 3 calls in 2 runs
+      # run 1: [1 /bin/t] open(/out/d, READ|WRITE|CREATE) = 3
+
+    write /out/*                              # 4 calls in 2 runs
+      # run 1: [1 /bin/t] open(/out/a, WRITE|CREATE) = 4
+      # 4 names used: a, b, c, d
+
+    create /out/*                             # 4 calls in 1 run
+      # run 1: [1 /bin/t] open(/out/d, READ|WRITE|CREATE) = 3
+      # 4 names used: d, a, b, c
+
+    delete /out/*                             # 3 calls in 1 run
+      # run 1: [1 /bin/t] unlink(/out/a) = 0
+      # 3 names used: a, b, c
+
+    """
+  with_tool(() => {
+    expect learn_on(database_tool, "--output /out /bin/t /bin/u") == CommandResult { stdout }
+  })
+}
+
+test "such a file holds back a tree for writing, but not one for creating" with scenarios {
+  tools = """
+    file /out/x/db "db"
+    file /out/y/old "x"
+    program /bin/t
+      sys open, "/out/x/db", READ|WRITE|CREATE
+      sys stat, "/out/y/old"
+      sys open, "/out/x/a", WRITE|CREATE
+      sys open, "/out/y/a", WRITE|CREATE
+      sys open, "/out/y/b", WRITE|CREATE
+      sys open, "/out/y/c", WRITE|CREATE
+      sys exit, 0
+    end
+    """
+  stdout = """
+    # run 1, "/bin/t", exited with 0
+    # 6 rules, with a folder for 3 or more files and a tree for 2 or more subfolders. 0 failed calls earned nothing.
+
+    call exit                                 # 1 call in 1 run
+      # run 1: [1 /bin/t] exit(0) = 0
+
+    stat /out/y/old                           # 1 call in 1 run
+      # run 1: [1 /bin/t] stat(/out/y/old) = 1
+
+    read /out/x/db                            # 1 call in 1 run
+      # run 1: [1 /bin/t] open(/out/x/db, READ|WRITE|CREATE) = 3
+
+    write /out/x/a                            # 1 call in 1 run
+      # run 1: [1 /bin/t] open(/out/x/a, WRITE|CREATE) = 4
+    write /out/y/*                            # 3 calls in 1 run
+      # run 1: [1 /bin/t] open(/out/y/a, WRITE|CREATE) = 5
+      # 3 names used: a, b, c
+
+    create /out/**                            # 5 calls in 1 run
+      # run 1: [1 /bin/t] open(/out/x/db, READ|WRITE|CREATE) = 3
+      # 2 subfolders used: x, y
+
+    """
+  with_tool(() => {
+    expect learn_on(tools, "--tree-at 2 --output /out /bin/t") == CommandResult { stdout }
+  })
+}
