@@ -1526,7 +1526,9 @@ test "an output folder widens with enough files, unless one was only read or run
     for use in Use.all {
       widens = use.is_change
         and pages.count(page => is_used(plans, use, page)) >= 2
-        and not pages.any(page => is_only_read_or_run(plans, page))
+        and not pages.any(
+          page => is_only_read_or_run(plans, page) and not is_used(plans, use, page)
+        )
       for file in all_files() {
         asked = need(use.access, file.path())
         expect policy.allows(rules, asked)

@@ -211,6 +211,20 @@ test "a file that was only read or run holds back even an output folder" {
   expect output_wildcards(look + use).is_empty()
 }
 
+test "whatever flags open a file to read it, only emptying it lets its output folder widen" {
+  (path, creating) = each(
+    ("out/old", ""),
+    ("out/old", "|CREATE"),
+    ("out/new", "|CREATE"),
+    ("out/new", "|CREATE|EXCLUSIVE"),
+  )
+  emptying = each("", "|TRUNCATE")
+  flags = "READ|WRITE{creating}{emptying}{each("", "|APPEND")}{each("", "|CLOSE_ON_EXEC")}"
+  earned = output_wildcards("sys open, \"{path}\", {flags}; sys read, r0, buffer, 1")
+  expect earned.has(each("write /out/*", "delete /out/*")) == (emptying != "")
+  expect earned.has("create /out/*") == (emptying != "" or creating != "")
+}
+
 test "a tool that's in its own output folder may not overwrite its program" {
   pages = for_three_names(`sys open, "bin/?", WRITE|CREATE`)
   expect recorded([pages]).policy(with_output(each("/bin", "/"))) == learned(pages)

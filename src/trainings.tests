@@ -29,15 +29,22 @@ pub table Use | access: Access | is_change: Bool {
 
 type Spelling = absolute | relative | roundabout
 
-pub data Plan { program: File, spelling: Spelling, steps: Steps }
+// A plan's steps that create a file open it with these flags, which makes them another use too.
+pub table Opening | flags: Str          | use: Use {
+  to_write        | "WRITE|CREATE"      | :write
+  to_read         | "READ|WRITE|CREATE" | :read
+}
+
+pub data Plan { program: File, spelling: Spelling, opening: Opening, steps: Steps }
 
 type Steps = List<(Use, File)> where it.size <= 12
 pub type Plans = List<Plan> where 1 <= it.size <= 4
 
-// Whether some run makes a call that uses the file in that way. A step that creates also writes.
+// Whether some run makes a call that uses the file in that way.
 pub fn is_used(plans: [Plan], use: Use, file: File) -> Bool {
   plans.any(
-    plan => plan.steps.has((use, file)) or (use == :write and plan.steps.has((:create, file)))
+    plan => plan.steps.has((use, file))
+      or (use == plan.opening.use and plan.steps.has((:create, file)))
   )
 }
 
@@ -45,7 +52,8 @@ pub fn is_only_read_or_run(plans: [Plan], file: File) -> Bool {
   (plans.any(plan => plan.program == file)
       or is_used(plans, :exec, file)
       or is_used(plans, :read, file))
-    and not Use.all.any(use => use.is_change and is_used(plans, use, file))
+    and not is_used(plans, :write, file)
+    and not is_used(plans, :delete, file)
 }
 
 pub fn is_read_or_run(plans: [Plan], file: File) -> Bool {
@@ -60,7 +68,7 @@ pub fn machine_file(plans: Plans) -> Text {
   for index, plan in plans {
     source += "jne r2, {index}, after{index};"
     for (use, file) in plan.steps.sorted_by(step => Int(step.0)) {
-      source += "{source_for(use, file.path())};"
+      source += "{source_for(use, file.path(), plan.opening)};"
     }
 
     source += "after{index}:;"
@@ -70,13 +78,13 @@ pub fn machine_file(plans: Plans) -> Text {
   all_files().map(file => "program {file.path()};{source};end").join(";").replace(";", "\n")
 }
 
-fn source_for(use: Use, path: Str) -> Text {
+fn source_for(use: Use, path: Str, opening: Opening) -> Text {
   match use {
     :exec => "set r3, \"{path}\"; call spawn"
     :stat => "sys stat, \"{path}\""
     :read => "sys open, \"{path}\", READ"
     :write => "sys open, \"{path}\", WRITE"
-    :create => "sys open, \"{path}\", WRITE|CREATE"
+    :create => "sys open, \"{path}\", {opening.flags}"
     :delete => "sys unlink, \"{path}\""
   }
 }

@@ -29,12 +29,14 @@ fn Use.files(self, access: Access) -> List<List<u8>> {
 }
 
 // The uses are all of one kind. The inputs are the programs that the runs started with. If the uses
-// are changes, the runs also pass the `pages` to `stat`, and change some files in another way.
+// are changes, the runs also pass the `pages` to `stat`, and write or delete some files. If the
+// uses are writes or deletes, the runs open the `created` files with CREATE.
 data Training {
   uses: List<Use>,
   inputs: List<Place>,
   pages: List<Place>,
   otherwise_changed: List<Place>,
+  created: List<Place>,
   private: List<Place>,
   outputs: List<Place>,
   folder_at: draft.Threshold,
@@ -58,6 +60,7 @@ fn random_training(edit rng: Rng) -> Training {
     inputs,
     pages: List.filled_by([0, 0, 2, 12][rng.below(4)], _ => random_place(edit rng)),
     otherwise_changed: inputs.first_items(rng.below(3)),
+    created: inputs.last_items(rng.below(3)),
     private: List.filled_by(rng.below(3), _ => random_place(edit rng).first_items(rng.below(20))),
     outputs: List.filled_by(rng.below(3), _ => random_place(edit rng).first_items(rng.below(4))),
     folder_at: 2 + rng.below(4),
@@ -77,6 +80,10 @@ fn Training.drafted(self, access: Access) -> Set<Rule> {
     other: Access = if access is :write { :delete } else { :write }
     observed.extend(@pages.map(place => Need { access: :stat, target: path_of(place) }))
     observed.extend(@otherwise_changed.map(place => Need { access: other, target: path_of(place) }))
+  }
+
+  if access is :write | :delete {
+    observed.extend(@created.map(place => Need { access: :create, target: path_of(place) }))
   }
 
   private = @private.map(place => NamedPath { path: path_of(place) })
