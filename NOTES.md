@@ -5,7 +5,7 @@
 
 ## Rules that must always hold
 1. Every call that succeeded in my training runs is allowed by the policy.
-2. A file that my training runs only read or ran, including the program that I named, can't be written, created or deleted under the policy.
+2. A file that my training runs only read or ran, including the program that I named, can't be written or deleted under the policy, even in an output folder, and whatever flags opened it. It can be created only if a run opened it with CREATE.
 3. A whole folder is allowed only if enough different files in it were used in that way. For a tree, those are the files at any depth below it.
 4. Every rule has a successful call behind it. Trying something and failing earns nothing.
 5. A call through a handle is charged to the file that the handle really leads to, however it was duplicated or inherited.
@@ -45,7 +45,8 @@ They all hold with any mix of trees, private paths and output folders.
 - `exec` never widens. Programs are listed one by one, since their folder is likely to hold a shell.
 - Except in an output folder, `write`, `create` or `delete` widens only if each file in the folder, or for a tree at any depth below it, that was read, run or passed to `stat` was also changed in that way. This holds over all the training runs together, in any order.
 - An `--output` path and every folder below it are output folders. A folder above one isn't, so the files in the output folder can still hold back its tree.
-- An output folder's `write`, `create` or `delete` is counted as any folder's is. It's held back only by a private path, or by a file in it, or for a tree at any depth below it, that was only read or run. That's one whose path no run needed `write`, `create` or `delete` on. So a page that was read and rewritten doesn't hold back `delete`, and one that was renamed or opened with CREATE holds back nothing.
+- An output folder's `write`, `create` or `delete` is counted as any folder's is. It's held back only by a private path, or by a file in it, or for a tree at any depth below it, that was only read or run. That's one whose path no run needed `write` or `delete` on. So a page that was read and rewritten doesn't hold back `delete`, and one that was renamed holds back nothing.
+- If such a file was opened with CREATE, it doesn't hold back `create`. It still holds back `write` and `delete`, even if that open made it.
 - The program that a training run starts with counts as a file that was run, however its path is spelled, and even if it makes no call. Starting it earns no `exec` rule, needs none in `check`, and counts neither as a call nor toward the number of files in its folder.
 - One policy covers every process of a run.
 - A training run counts whatever its exit code, which a comment at the top of the policy gives. If a run doesn't finish, no rules are printed.

@@ -75,9 +75,9 @@ In this example, `doc` calls `stat` on four pages in /out, writes three, and lea
       # run 1: [1 /bin/doc] open(/out/index, WRITE|CREATE|TRUNCATE) = 4
       # 3 names used: index, install, usage
 
-`--output PATH` makes PATH, and every folder below it, an output folder. A file there doesn't hold back that folder's `*` or `**` for `write`, `create` or `delete` if it was only passed to `stat`, or if it was changed in any way. The rule still takes as many files as usual. The option can be repeated, and is spelled as a policy's exact path is.
+`--output PATH` makes PATH, and every folder below it, an output folder. A file there doesn't hold back that folder's `*` or `**` for `write`, `create` or `delete` if it was only passed to `stat`, or if it was written or deleted. The rule still takes as many files as usual. The option can be repeated, and is spelled as a policy's exact path is.
 
-A file that the runs only read or ran, such as a template or the tool itself, does still hold an output folder back, since a wildcard would let it be overwritten. So does a private path. But opening a file with CREATE counts as changing it, even if it's already there and is only read, so that file may be overwritten or deleted unless you make it private.
+A file that the runs only read or ran, such as a template or the tool itself, does still hold an output folder back, since a wildcard would let it be overwritten. So does a private path. A file that's opened with `READ|WRITE|CREATE` and only read, as a database may be, holds back `write` and `delete`, but not `create`.
 
 ## Policies
 
@@ -108,7 +108,7 @@ Below, a path counts as read, written and so on when a successful call needed th
 - **Learning.** For the calls that were recorded, and the rules that are read back from the printed policy:
   - Every call that succeeded is allowed. Each rule has such a call behind it, of the same kind.
   - A path that was read, run or passed to `stat` can be written, created or deleted only if a training run did that to it too. Only an output folder's `*` or `**` can allow more. The program that a run starts with counts as run.
-  - Even in an output folder, a path that was read or run, and never written, created or deleted, can't be changed in any of those ways. But a file there that was opened with CREATE, and then only read, isn't protected.
+  - Even in an output folder, a path that was read or run, and never written or deleted, can't be written or deleted, whether or not it was opened with CREATE. It can be created only if a training run needed that too.
   - A folder gets a `*` only for `stat`, `read`, `write`, `create` or `delete`, and only when enough different files in it were used in that way, at enough different paths. A file that was traced through renames counts once. For `read`, a use counts only if it opened the file for reading or read it, so a rename never does.
   - A folder gets a `**` only with `--tree-at`, and only when enough different direct subfolders, and enough different files and paths below it, were used in that way. Uses count as they do for a `*`. `/` never gets one, and nor does `exec`.
   - At or below a private path, all that's allowed is what a successful call needed on that very path.

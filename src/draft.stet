@@ -98,11 +98,12 @@ pub fn draft(
     }
   }
 
-  // A file that was only read or run can't be changed at all, even in an output folder.
+  // A file that was only read or run can't be written or deleted, even in an output folder. It can
+  // be created only if it was opened with CREATE.
   claim every change: Need {
     if change.access is :write | :create | :delete
         and is_only_read(change.target, observed, started) {
-      every rule, _ in result { not rule.covers(change) }
+      observed.has(change) or every rule, _ in result { not rule.covers(change) }
     }
   }
 
@@ -233,21 +234,23 @@ fn input_paths(observed: Set<Need>, started: [List<u8>]) -> List<List<u8>> {
     + started
 }
 
-// The files that were read or run, and weren't changed in any way.
+// The files that were read or run, and were neither written nor deleted. Needing `create` is no
+// sign of an output, since a tool may open an input with CREATE, as databases do.
 fn only_read_paths(observed: Set<Need>, started: [List<u8>]) -> List<List<u8>> {
   claim every path: List<u8> { result.has(path) == is_only_read(path, observed, started) }
 
   read_or_run =
     observed.keys().filter(need => need.access is :read | :exec).map(need => need.target) + started
-  read_or_run.filter(path => not possible_changes(path).any(change => observed.has(change)))
+  read_or_run.filter(path => {
+    not observed.has(Need { access: :write, target: path })
+      and not observed.has(Need { access: :delete, target: path })
+  })
 }
 
 spec fn is_only_read(path: [u8], observed: Set<Need>, started: [List<u8>]) -> Bool {
   (started.has(path)
       or any need in observed { need.access is :read | :exec and need.target == path })
-    and not any need in observed {
-      need.access is :write | :create | :delete and need.target == path
-    }
+    and not any need in observed { need.access is :write | :delete and need.target == path }
 }
 
 // The rules that would let a program make a new kind of change to one of its inputs. A compiler

@@ -231,10 +231,10 @@ test "a tool that's in its own output folder may not overwrite its program" {
   expect not learned(pages).contains("*")
 }
 
-test "a file that was read, and changed in any way, doesn't hold back an output folder" {
+test "a file that was read, and written or deleted, doesn't hold back an output folder" {
   change = each(
     `sys open, "out/old", WRITE`,
-    `sys open, "out/old", READ|WRITE|CREATE`,
+    `sys open, "out/old", READ|WRITE|CREATE; sys write, r0, buffer, 1`,
     `sys unlink, "out/old"`,
     `sys rename, "out/old", "moved"`,
   )
