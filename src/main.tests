@@ -281,6 +281,7 @@ test "a program that makes no call is kept from another run's deleting" with sce
   stdout = """
     # run 1, "/bin/clean", exited with 0
     # run 2, "/opt/tool/build", exited with 255
+    # run 2 had 1 crash, the first in [1 /opt/tool/build]: division by zero at 0x0000
     # 4 rules, with a folder for 3 or more files. 0 failed calls earned nothing.
 
     call exit                                 # 1 call in 1 run
@@ -1677,5 +1678,69 @@ test "such a file holds back a tree for writing, but not one for creating" with 
     """
   with_tool(() => {
     expect learn_on(tools, "--tree-at 2 --output /out /bin/t") == CommandResult { stdout }
+  })
+}
+
+test "learn says that children crashed, but an exit with 255 is no crash" with scenarios {
+  tools = """
+    file /in "x"
+    program /bin/make
+      sys fork
+      jeq r0, 0, one
+      sys wait, r0
+      sys fork
+      jeq r0, 0, two
+      sys wait, r0
+      sys exit, 0
+    one:
+      sys exec, "/bin/c c", ""
+    two:
+      load r0, 65535
+    end
+    program "/bin/c c"
+      set r2, 0
+      div r0, r2
+      sys open, "/in", READ
+      sys exit, 0
+    end
+    program /bin/quit
+      sys exit, 255
+    end
+    """
+  stdout = """
+    # run 1, "/bin/make", exited with 0
+    # run 1 had 2 crashes, the first in [2 /bin/c%20c]: division by zero at 0x0008
+    # run 2, "/bin/quit", exited with 255
+    # 4 rules, with a folder for 3 or more files. 0 failed calls earned nothing.
+
+    call exit                                 # 2 calls in 2 runs
+      # run 1: [1 /bin/make] exit(0) = 0
+    call fork                                 # 2 calls in 1 run
+      # run 1: [1 /bin/make] fork() = 2
+    call wait                                 # 2 calls in 1 run
+      # run 1: [1 /bin/make] wait(2) = 255
+
+    exec /bin/c%20c                           # 1 call in 1 run
+      # run 1: [2 /bin/make] exec(/bin/c%20c, "") = 0
+
+    """
+  with_tool(() => {
+    expect learn_on(tools, "/bin/make /bin/quit") == CommandResult { stdout }
+  })
+}
+
+test "check tells of each run's crashes, and still passes" with scenarios {
+  stdout = """
+    # run 1, "/bin/t", exited with 255
+    # run 1 had 1 crash, the first in [1 /bin/t]: bad address at 0x0000
+    # run 2, "/bin/t again", exited with 255
+    # run 2 had 1 crash, the first in [1 /bin/t]: bad address at 0x0000
+    # 0 of 0 calls would have been refused.
+
+    """
+  with_tool(() => {
+    write_file("policy", "call exit\n")
+    write_file("tools", "program /bin/t\n  load r0, 65535\nend\n")
+    expect sysrec("check -p policy -m tools /bin/t '/bin/t again'") == CommandResult { stdout }
   })
 }
