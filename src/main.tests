@@ -1,6 +1,7 @@
 // These tests run the real main, with its files and streams simulated.
 import server/scenarios { CommandResult, run_command, write_file }
 import ./calls
+import ./families { Families, Family }
 import ./samples { exact, need }
 import ./trainings { Plans, Use, all_files, is_only_read_or_run, is_read_or_run, is_used }
 
@@ -1742,5 +1743,40 @@ test "check tells of each run's crashes, and still passes" with scenarios {
     write_file("policy", "call exit\n")
     write_file("tools", "program /bin/t\n  load r0, 65535\nend\n")
     expect sysrec("check -p policy -m tools /bin/t '/bin/t again'") == CommandResult { stdout }
+  })
+}
+
+// The comment for a run with crashes. Its plan says how many there are, and in which programs, and
+// its trace shows which is first.
+fn crash_comment(run: Int, family: Family, traced: [Str]) -> Text {
+  crashes = traced.filter(line => line.contains("] crashed: "))
+  expect crashes.size == family.crash_count()
+  first = crashes.first() else return ""
+  (process, some(why)) = first.cut_text("] crashed: ") else panic("the line has those words")
+  pid = process[1..].to_int() else panic("a crash's line starts with its process")
+  count: Text = if crashes.size == 1 { "1 crash" } else { "{crashes.size} crashes" }
+  "# run {run} had {count}, the first in [{pid} {family.last_program(run, pid)}]: {why}\n"
+}
+
+test "learn and check tell of every run in which a process crashed" (runs: Families)
+    with scenarios {
+  with_tool(() => {
+    write_file("tools", families.machine_file(runs))
+    write_file("policy", "")
+
+    var operands = "-m tools", comments = ""
+    for index, family in runs {
+      run = index + 1
+      operands += " /run{run}"
+      traced = run_command("trace -m tools /run{run}").stdout
+
+      // A trace has the crashes' own lines, so it gains no comment.
+      (events, some(ending)) = traced.cut_text("# run 1, ") else panic("the run finishes")
+      expect ending.lines().size == 1
+      comments += "# run {run}, {ending}{crash_comment(run, family, events.lines())}"
+    }
+
+    printed = run_command("{each("learn", "check -p policy")} {operands}").stdout
+    expect printed.starts_with(comments) and not printed[comments.size..].contains("crash")
   })
 }
