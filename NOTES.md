@@ -18,6 +18,7 @@
 12. At or below a private path, the learned policy allows only what a training run did to that very path.
 13. `--output` changes what's allowed only below the paths that I name, and only for `write`, `create` and `delete`.
 14. An output folder gets a wide rule only if enough different files were really changed in that way.
+15. If a process crashes in a run that finishes, `learn` and `check` say so.
 
 They all hold with any mix of trees, private paths and output folders.
 

@@ -28,6 +28,12 @@ Each quoted command is one run, on a new copy of the machine. Its first space be
 
 `[3 /bin/cc]` is the process, and `from 1:3` means that its handle is a copy of the one that process 1 opened as 3.
 
+If any process crashed in a run that finished, `learn` and `check` say so, straight after that run's exit code:
+
+    # run 2 had 2 crashes, the first in [2 /bin/cc]: division by zero at 0x0008
+
+Such a run may not have done all its work, so the policy may lack rules, or the check may have had little to refuse. A crash changes no rule or exit code, and calling `exit` with 255 isn't one.
+
 `--widen-at N` sets how many different files earn a rule for their folder, which is 3 by default. `--max-steps N` gives up on a run that may never end.
 
 `--max-disk N` gives up on a run whose files would total over N bytes more than when it started, and is 268435456 by default. The write that would pass it isn't made, traced or counted. A deleted file counts while it's open, zeros that fill a gap count too, and space that's freed can be used again. This bounds only the files' contents, and not the memory that names, pipes, processes or the recorded calls take.
@@ -129,6 +135,7 @@ The compiler checks that a simulated run reaches nothing outside itself, and the
 - That the kernel changes a file only for a call that needs that kind of change.
 - That the command passes every call to the recorder or the check, along with the starting programs, the options and the policy file's rules.
 - That the command turns `check`'s verdict, a bad file or an unfinished run into the right exit code.
+- That `learn` and `check` tell of each run's crashes, against the plans and traces of generated runs.
 - That a folder does widen when it should, and that the order of the runs doesn't change the rules. For generated sets of runs, the printed policy has to allow just the uses of files that a plain model does, and stay the same when the runs are reversed.
 - That a tree is learned when it should be, that the highest one replaces the rules below it, and that a private path stops no more than it has to. Generated sets of uses have to earn just the rules that a plain model gives, in either order.
 - That an output folder widens when it should, against plain models, and that `--output` changes nothing but `write`, `create` and `delete` below its paths. Generated trainings are learned with and without it, and the policies compared.

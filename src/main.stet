@@ -3,6 +3,7 @@ import cli
 import io
 import system
 import ./audit { Audit }
+import ./crashes { Crashes }
 import ./disk { Growth }
 import ./draft { Threshold, Widening }
 import ./kernel { Command, Limits, Unfinished }
@@ -85,7 +86,8 @@ fn perform(action: Action) -> u8 {
 }
 
 fn print_trace(runs: Runs) {
-  trace_runs(runs, (_, traced) => Console.print(trace_text.line(traced)))
+  // Each crash has a line of its own.
+  trace_runs(runs, sums_up_crashes: false, (_, traced) => Console.print(trace_text.line(traced)))
 }
 
 fn learn(runs: Runs, widening: Widening) {
@@ -133,8 +135,8 @@ fn check(rules: [Rule], runs: Runs) -> u8 {
   if audit.passed() { 0 } else { 1 }
 }
 
-// Passes `visit` each call with its run's number, and prints a comment on how each run ended.
-fn trace_runs(runs: Runs, visit: fn(Int, Traced)) {
+// Passes `visit` each call with its run's number, and prints comments on how each run ended.
+fn trace_runs(runs: Runs, sums_up_crashes: Bool = true, visit: fn(Int, Traced)) {
   // It succeeds only if every run has finished.
   claim if succeeds {
     tracer.run never failed and tracer.run.calls.size == runs.commands.size
@@ -145,16 +147,23 @@ fn trace_runs(runs: Runs, visit: fn(Int, Traced)) {
 
   for index, line in runs.lines() {
     title = "run {index + 1}, {trace_text.quote(line)},"
+    var crashes = Crashes()
     exit_code = tracer.run(
       machine,
       Command.parse(line),
       Limits { max_steps: runs.max_steps, max_disk: runs.max_disk },
-      traced => visit(index + 1, traced),
+      traced => {
+        if traced is :crash(crash) { crashes.add(crash) }
+        visit(index + 1, traced)
+      },
     ) catch why {
       fail Failure.unfinished_run("{title} {explain(why)}")
     }
 
     Console.print("# {title} exited with {exit_code}")
+    if sums_up_crashes and crashes.summary() is some(summary) {
+      Console.print("# run {index + 1} had {summary}")
+    }
   }
 }
 

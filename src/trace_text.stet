@@ -2,16 +2,25 @@
 import codec
 import ./calls { Buffer, Call, Flag, Flags, Handle }
 import ./names { show }
-import ./tracer { Object, Traced, TracedCall }
+import ./tracer { Crash, Object, Traced, TracedCall }
 
 const preview_size = 32
 
 pub fn line(traced: Traced) -> Text {
   match traced {
     :call(call) => call_line(call)
-    :crash(pid, fault, address) => "[{pid}] crashed: {fault.text} at 0x{Int(address).hex(4)}"
+    :crash(crash) => "[{crash.pid}] crashed: {cause_text(crash)}"
   }
 }
+
+// Shows the process as a call's line does, for a reader who has no trace to find its program in.
+pub fn crash_in_program(crash: Crash) -> Text {
+  claim is_printable(result)
+
+  "[{crash.pid} {show(crash.program)}]: {cause_text(crash)}"
+}
+
+fn cause_text(crash: Crash) -> Text { "{crash.fault.text} at 0x{Int(crash.address).hex(4)}" }
 
 pub fn call_line(call: TracedCall) -> Text {
   // Nothing that a program puts in a call can start another line, or make a terminal hide a rule.

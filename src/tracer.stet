@@ -27,7 +27,9 @@ pub data TracedCall {
   memory: [u8],
 }
 
-pub type Traced = call(TracedCall) | crash(Pid, Fault, address: u32)
+pub data Crash { pid: Pid, program: [u8], fault: Fault, address: u32 }
+
+pub type Traced = call(TracedCall) | crash(Crash)
 
 type Slot { origin: Frozen<Origin>, closes_on_exec: Bool = false }
 type Process { program: List<u8>, handles: List<Slot?> = List.filled(max_handles, none) }
@@ -55,7 +57,8 @@ pub fn run<E>(machine: Machine, command: Command, limits: Limits, visit: fn(Trac
 
 fn Tracer.explain(self, pid: Pid, event: Event, memory: [u8]) -> Traced {
   match event {
-    :crash(fault, address) => :crash(pid, fault, address)
+    :crash(fault, address) =>
+      :crash(Crash { pid, program: @processes[pid].program, fault, address })
     :call(request, outcome, moves_own_file) => {
       process = @processes[pid]
       origin = process.origin(request)
