@@ -1780,3 +1780,50 @@ test "learn and check tell of every run in which a process crashed" (runs: Famil
     expect printed.starts_with(comments) and not printed[comments.size..].contains("crash")
   })
 }
+
+const sharp_tool = """
+  file "/src/C#/a" "x"
+  file /src/C "x"
+  program /bin/t
+    sys open, "/src/C#/a", READ
+    sys open, "/src/C", READ
+    sys exit, 0
+  end
+  """
+
+test "a # inside a rule exits with 2, and doesn't cut the rule short" with scenarios {
+  with_tool(() => {
+    write_file("tools", sharp_tool)
+    write_file("policy", "call exit\nread /src/C#/*\n")
+    expect run_command(each("check -p policy -m tools /bin/t", "tree -p policy")) == CommandResult {
+      exit_code: 2,
+      stderr: "sysrec: policy:2: a # has to be written as %23, or follow a space to begin a comment\n",
+    }
+  })
+}
+
+test "a # begins a comment at the start of a line or after white space" with scenarios {
+  stdout = """
+    # run 1, "/bin/t", exited with 0
+    # 1 of 3 calls would have been refused.
+
+    refused: read /src/C                      # 1 call in 1 run
+      # run 1: [1 /bin/t] open(/src/C, READ) = 4
+
+    """
+  with_tool(() => {
+    write_file("tools", sharp_tool)
+    write_file("policy", "#for C#\ncall exit\t#always\nread /src/C%23/* # was /src/C#/*\n")
+    expect sysrec("check -p policy -m tools /bin/t") == CommandResult { exit_code: 1, stdout }
+  })
+}
+
+test "a machine file's path that runs into a # exits with 2" with scenarios {
+  with_tool(() => {
+    write_file("bad", "folder /src\nfolder /src/C#/lib\n")
+    expect sysrec("trace -m bad /cat") == CommandResult {
+      exit_code: 2,
+      stderr: "sysrec: bad:2: a path with a # has to be in quotes, and a comment needs a space before it\n",
+    }
+  })
+}
