@@ -30,3 +30,17 @@ test "a path may be as long as a call's, and no longer" {
   expect mistake("{kind} {longest}{rest}") == "none"
   expect mistake("{kind} {longest}a{rest}") == "1: a path has at most 4,095 bytes"
 }
+
+test "a path is never cut short at a #" {
+  (kind, rest) = each(("folder", ""), ("file", " \"\""), ("program", "\nend"))
+  plain = "/src/C/lib"
+  at = each(1..=plain.size)
+  path = "{plain[..at]}#{plain[at..]}"
+  expect mistake("\n{kind} {path}{rest}").starts_with("2: a path with a # has to be in quotes")
+}
+
+test "a quoted path may have a #, and a comment may follow its quote at once" {
+  var machine = Machine {}
+  machine.load("folder \"/src/C#/lib\"#quoted\nfolder /src/D\t#plain")
+  expect machine.disk.names_in("/src").keys() == ["C#".bytes, "D".bytes]
+}

@@ -86,3 +86,16 @@ test "only read and write can name a pipe or the console" {
   rule = "{each(Access.all)} {each("pipe", "console")}"
   expect (mistake(rule) == "none") == (rule.cut(' ').0 is "read" | "write" or rule == "call pipe")
 }
+
+test "a # anywhere in a line begins a comment after white space, and is otherwise an error" {
+  line = each("read /src/C/*", " call\texit\r", "connect 1.2.3.4:5", "allow /a b", "")
+  at = each(0..=line.size)
+  (start, rest) = (line[..at], line[at..])
+  text = "{start}#{rest}{each("", " # more")}"
+  if start.is_empty() or start[at - 1] is ' ' | '\t' | '\r' {
+    expect mistake(text) == mistake(start)
+    if mistake(start) == "none" { expect parse(text) == parse(start) }
+  } else {
+    expect mistake(text).contains("%23")
+  }
+}
