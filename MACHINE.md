@@ -19,7 +19,7 @@ A machine file lists what's there when a run starts. A later line or file replac
     buffer: space 64
     end
 
-A string may have `\n`, `\t`, `\\`, `\"` and `\xFF`. Write a path as a string if it has a space, a `#` or anything but ASCII.
+A string may have `\n`, `\t`, `\\`, `\"` and `\xFF`. Write a path as a string if it has a space, a `#` or anything but ASCII. An unquoted path that runs into a `#` is an error, so leave a space before a comment.
 
 ## Processes
 

@@ -19,6 +19,7 @@
 13. `--output` changes what's allowed only below the paths that I name, and only for `write`, `create` and `delete`.
 14. An output folder gets a wide rule only if enough different files were really changed in that way.
 15. If a process crashes in a run that finishes, `learn` and `check` say so.
+16. No part of a policy that I give is silently ignored, apart from its comments.
 
 They all hold with any mix of trees, private paths and output folders.
 

@@ -87,7 +87,7 @@ A file that the runs only read or ran, such as a template or the tool itself, do
 
 ## Policies
 
-A policy is text that you can edit, with a rule on each line and comments after `#`. No kind of rule implies another.
+A policy is text that you can edit, with a rule on each line. A `#` begins a comment at the start of a line or after white space. Any other `#` before the comment is an error, so write one in a path as `%23`. No kind of rule implies another.
 
 | Rule | Allows |
 |-|-|
@@ -119,7 +119,7 @@ Below, a path counts as read, written and so on when a successful call needed th
   - A folder gets a `**` only with `--tree-at`, and only when enough different direct subfolders, and enough different files and paths below it, were used in that way. Uses count as they do for a `*`. `/` never gets one, and nor does `exec`.
   - At or below a private path, all that's allowed is what a successful call needed on that very path.
 - **Printing.** The policy's text has the drafted rules and no others, whatever is in a name or in the evidence. The rules, and the calls that are quoted as evidence, are in printable ASCII. All else that `learn` prints is comments, and it prints no policy if a run doesn't finish.
-- **Reading.** If a policy is accepted, its rules are just those that its lines spell. None of them allows a call that couldn't be decoded. A private path or an output path is read just as a rule's exact path is.
+- **Reading.** If a policy is accepted, its rules are just those that its lines spell, and every word that isn't in a comment is part of one. None of them allows a call that couldn't be decoded. A private path or an output path is read just as a rule's exact path is.
 - **Checking.** The decision tree allows just what the rules do. A lookup in it always ends, can't crash and allocates nothing. `check` counts a call as refused just when it succeeded and no rule allows something that it needs, and its verdict is a pass just when there's no such call. It gives no verdict unless every run finishes, but once a call is refused, it prints its report however the runs end.
 - **The disk.** The total size of the simulated files, including deleted ones that are still open, never passes the disk's limit. A write is refused for lack of room only if it would pass the limit, and then the disk is unchanged.
 - **Bad programs.** Whatever is in a program's memory, running its instructions and decoding its calls can't crash the command.

@@ -60,7 +60,12 @@ fn read_path(edit input: Scanner) -> List<u8> {
   path = if input.skip_to_token() == '"' {
     syntax.string(edit input)
   } else {
-    syntax.word(edit input).into_bytes()
+    word = syntax.word(edit input)
+    if input.peek_byte() == '#' {
+      fail input.error("a path with a # has to be in quotes, and a comment needs a space before it")
+    }
+
+    word.into_bytes()
   }
 
   if not path.starts_with("/") or path.has(0) { fail input.error("expected an absolute path") }
