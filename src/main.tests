@@ -1827,3 +1827,13 @@ test "a machine file's path that runs into a # exits with 2" with scenarios {
     }
   })
 }
+
+test "a second policy exits with 2, and doesn't replace the first" with scenarios {
+  with_tool(() => {
+    write_file("tools", sharp_tool)
+    write_file("base", "call exit\n")
+    write_file("loose", "call exit\nread /**\n")
+    result = sysrec("check -p {each("base", "missing")} --policy loose -m tools /bin/t")
+    expect result.exit_code == 2 and result.stdout == "" and result.stderr.contains("--policy")
+  })
+}
