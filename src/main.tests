@@ -1837,3 +1837,40 @@ test "a second policy exits with 2, and doesn't replace the first" with scenario
     expect result.exit_code == 2 and result.stdout == "" and result.stderr.contains("--policy")
   })
 }
+
+fn policy_option(file: Str) -> Text { "{each("-p ", "-p", "--policy ", "--policy=")}{file}" }
+
+test "check and tree take just one policy, however it's given" with scenarios {
+  command = each("check -m small /cat", "tree")
+  with_tool(() => {
+    write_file("policy", sysrec("learn /cat").stdout)
+    write_file("other", "")
+    (name, rest) = command.cut(' ')
+    one = "{name} {policy_option("policy")} {rest else ""}"
+    expect run_command(one).exit_code == 0
+
+    more = each("{policy_option(each("policy", "other"))}", "-p other -p policy")
+    expect run_command("{one} {more}") == CommandResult {
+      exit_code: 2,
+      stderr: "sysrec: --policy can be given only once (see --help)\n",
+    }
+
+    expect run_command(command)
+      == CommandResult { exit_code: 2, stderr: "sysrec: --policy is needed (see --help)\n" }
+  })
+}
+
+test "a run or a file that's named like the option isn't a second policy" with scenarios {
+  with_tool(() => {
+    write_file("policy", "call exit")
+    write_file("-p", "program /-p\nsys exit, 0\nend")
+    expect run_command("check -p policy {each("-m-p", "--machine=-p")} -- -p -p").exit_code == 0
+  })
+}
+
+test "a repeated number still takes its last value" with scenarios {
+  with_tool(() => {
+    expect sysrec("learn --max-steps 1 --widen-at 9 --widen-at 3 {training}")
+      == sysrec("learn {training}")
+  })
+}
