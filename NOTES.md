@@ -51,6 +51,7 @@ They all hold with any mix of trees, private paths and output folders.
 - If such a file was opened with CREATE, it doesn't hold back `create`. It still holds back `write` and `delete`, even if that open made it.
 - The program that a training run starts with counts as a file that was run, however its path is spelled, and even if it makes no call. Starting it earns no `exec` rule, needs none in `check`, and counts neither as a call nor toward the number of files in its folder.
 - One policy covers every process of a run.
+- A second `-p` or `--policy` exits with 2 before any file is read, even if it names the same file. An option that takes a number keeps its last value.
 - A training run counts whatever its exit code, which a comment at the top of the policy gives. If a run doesn't finish, no rules are printed.
 - A refusal doesn't stop the new run. It goes on as if there were no policy, so that one check shows all that it would have had refused.
 - If a run can't start or finish, `check` tries no later runs and exits with 3. If it has found a refusal by then, it still prints its report on the calls so far.

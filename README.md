@@ -38,7 +38,7 @@ Such a run may not have done all its work, so the policy may lack rules, or the 
 
 `--max-disk N` gives up on a run whose files would total over N bytes more than when it started, and is 268435456 by default. The write that would pass it isn't made, traced or counted. A deleted file counts while it's open, zeros that fill a gap count too, and space that's freed can be used again. This bounds only the files' contents, and not the memory that names, pipes, processes or the recorded calls take.
 
-The exit code is 1 if `check` would have refused a call that succeeded, 2 for a bad option or file, and 3 if a run couldn't start or finish. If output is lost, as on a full disk, 101 takes the place of 0.
+The exit code is 1 if `check` would have refused a call that succeeded, 2 for a bad option or file, or for a second `-p`, and 3 if a run couldn't start or finish. If output is lost, as on a full disk, 101 takes the place of 0.
 
 ## Trees and private paths
 
@@ -135,6 +135,7 @@ The compiler checks that a simulated run reaches nothing outside itself, and the
 - That the kernel changes a file only for a call that needs that kind of change.
 - That the command passes every call to the recorder or the check, along with the starting programs, the options and the policy file's rules.
 - That the command turns `check`'s verdict, a bad file or an unfinished run into the right exit code.
+- That a second policy is refused, and so is a machine file's path that runs into a `#`.
 - That `learn` and `check` tell of each run's crashes, against the plans and traces of generated runs.
 - That a folder does widen when it should, and that the order of the runs doesn't change the rules. For generated sets of runs, the printed policy has to allow just the uses of files that a plain model does, and stay the same when the runs are reversed.
 - That a tree is learned when it should be, that the highest one replaces the rules below it, and that a private path stops no more than it has to. Generated sets of uses have to earn just the rules that a plain model gives, in either order.

@@ -62,12 +62,24 @@ type Failure = bad_input(Text) | unfinished_run(Text)
 
 fn main() -> u8 {
   options = cli.read<Options>("sysrec") catch e { return cli.report(e) }
+  if policy_option_count() > 1 {
+    return cli.report(cli.invalid("sysrec", "--policy can be given only once"))
+  }
+
   perform(options.action) catch failure {
     match failure {
       :bad_input(message) => report(2, message)
       :unfinished_run(message) => report(3, message)
     }
   }
+}
+
+// `cli.read` keeps only the last of them. Once it has accepted the arguments, any before `--` that
+// starts like the option is one, since a value with a dash has to be joined to its own option.
+fn policy_option_count() -> Size {
+  arguments = Env.args()
+  end = arguments.find_where(argument => argument == "--") else arguments.size
+  arguments[..end].count(argument => argument.starts_with("-p") or argument.starts_with("--policy"))
 }
 
 fn report(exit_code: u8, message: Str) -> u8 {
