@@ -53,6 +53,7 @@ They all hold with any mix of trees, private paths and output folders.
 - One policy covers every process of a run.
 - A second `-p` or `--policy` exits with 2 before any file is read, even if it names the same file. An option that takes a number keeps its last value.
 - A training run counts whatever its exit code, which a comment at the top of the policy gives. If a run doesn't finish, no rules are printed.
+- A run's comments reach a file or a pipe before the next run starts, in `learn` and `check` too.
 - A refusal doesn't stop the new run. It goes on as if there were no policy, so that one check shows all that it would have had refused.
 - If a run can't start or finish, `check` tries no later runs and exits with 3. If it has found a refusal by then, it still prints its report on the calls so far.
 - `check` lists a call that the policy doesn't allow but that failed anyway under `failed:`, and it doesn't affect the exit code. So a training run always passes its own policy.

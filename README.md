@@ -34,6 +34,8 @@ If any process crashed in a run that finished, `learn` and `check` say so, strai
 
 Such a run may not have done all its work, so the policy may lack rules, or the check may have had little to refuse. A crash changes no rule or exit code, and calling `exit` with 255 isn't one.
 
+`trace` sends each line on to a file or a pipe within a second, so if a program hangs, you can stop the command and see its last calls.
+
 `--widen-at N` sets how many different files earn a rule for their folder, which is 3 by default. `--max-steps N` gives up on a run that may never end.
 
 `--max-disk N` gives up on a run whose files would total over N bytes more than when it started, and is 268435456 by default. The write that would pass it isn't made, traced or counted. A deleted file counts while it's open, zeros that fill a gap count too, and space that's freed can be used again. This bounds only the files' contents, and not the memory that names, pipes, processes or the recorded calls take.
@@ -142,6 +144,7 @@ The compiler checks that a simulated run reaches nothing outside itself, and the
 - That an output folder widens when it should, against plain models, and that `--output` changes nothing but `write`, `create` and `delete` below its paths. Generated trainings are learned with and without it, and the policies compared.
 - Which rules are errors because no call could match them, and that `learn` never prints one. Generated programs have to pass their own policy, and fail it if any one rule is dropped.
 - The evidence's counts, examples and lists of names, the text of `check`'s report, and what `trace` and `tree` print.
+- That a hung run's lines are out within a second, with a simulated clock and by killing the built command. It's only true while the calls take up to 100 ms each, which one that copies hundreds of megabytes may not.
 - The assembler, the processor's results and the rest of the kernel.
 
 ### Checked as it runs

@@ -32,7 +32,11 @@ pub fn Command.parse(line: [u8]) -> Command {
 
 // What a tracer is shown: a call that has just finished, or a crash. It has to be told whether a
 // rename's source was the run's own file, since no result shows whether an open made its file.
-pub type Event = call(Request, Outcome, moves_own_file: Bool) | crash(Fault, address: u32)
+// `still_running` comes when a process has used up its turn, so that even a loop has events.
+pub type Event =
+  | call(Request, Outcome, moves_own_file: Bool)
+  | crash(Fault, address: u32)
+  | still_running
 
 // A run that would pass one of these can't finish.
 pub data Limits { max_steps: Size? = none, max_disk: Growth = default_max_disk }
@@ -136,12 +140,16 @@ fn Kernel.take_turn<E>(
     interrupt = process.cpu.run(edit turn_steps)
     if edit @steps_left is some(left) { left -= steps_before - turn_steps }
 
-    match interrupt else return :paused {
-      :fault(fault) => {
+    match interrupt {
+      none => {
+        observe(process.pid, :still_running, process.cpu.memory[..])
+        return :paused
+      }
+      some(:fault(fault)) => {
         observe(process.pid, :crash(fault, process.cpu.pc), process.cpu.memory[..])
         return :exited(crash_exit_code)
       }
-      :trap(number) => {
+      some(:trap(number)) => {
         stack = process.cpu.registers[stack_pointer]
         request = calls.decode(number, process.cpu.memory[..], stack, process.working_folder)
         exit_code: u8? = if request is :exit(code) { code } else { none }

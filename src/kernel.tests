@@ -13,6 +13,7 @@ fn results(source: Str, more: Str = "") -> Text {
         :call(_, :ok(value), _) => "{value}"
         :call(_, :error(errno), _) => errno.name
         :crash(fault, _) => fault.name
+        :still_running => return
       }
 
       seen.push(if pid == first_pid { text } else { "{pid}:{text}" })

@@ -7,6 +7,7 @@ import ./crashes { Crashes }
 import ./disk { Growth }
 import ./draft { Threshold, Widening }
 import ./kernel { Command, Limits, Unfinished }
+import ./live_trace { LiveTrace }
 import ./machine { Machine }
 import ./named_paths { NamedPath }
 import ./policy { Rule }
@@ -98,8 +99,10 @@ fn perform(action: Action) -> u8 {
 }
 
 fn print_trace(runs: Runs) {
+  var trace = LiveTrace()
+
   // Each crash has a line of its own.
-  trace_runs(runs, sums_up_crashes: false, (_, traced) => Console.print(trace_text.line(traced)))
+  trace_runs(runs, sums_up_crashes: false, (_, traced) => trace.show(traced))
 }
 
 fn learn(runs: Runs, widening: Widening) {
@@ -176,6 +179,8 @@ fn trace_runs(runs: Runs, sums_up_crashes: Bool = true, visit: fn(Int, Traced)) 
     if sums_up_crashes and crashes.summary() is some(summary) {
       Console.print("# run {index + 1} had {summary}")
     }
+
+    _ = Stdout.flush()  // The next run may hang.
   }
 }
 

@@ -6,10 +6,11 @@ import ./tracer { Crash, Object, Traced, TracedCall }
 
 const preview_size = 32
 
-pub fn line(traced: Traced) -> Text {
+pub fn line(traced: Traced) -> Text? {
   match traced {
     :call(call) => call_line(call)
     :crash(crash) => "[{crash.pid}] crashed: {cause_text(crash)}"
+    :still_running => none
   }
 }
 

@@ -8,7 +8,7 @@ fn trace_of(source: Str) -> List<Text> {
     machine_with(source),
     main_command(),
     Limits { max_steps: 1000 },
-    traced => lines.push(line(traced)),
+    traced => if line(traced) is some(text) { lines.push(text) },
   )
   lines
 }

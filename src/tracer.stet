@@ -29,7 +29,7 @@ pub data TracedCall {
 
 pub data Crash { pid: Pid, program: [u8], fault: Fault, address: u32 }
 
-pub type Traced = call(TracedCall) | crash(Crash)
+pub type Traced = call(TracedCall) | crash(Crash) | still_running
 
 type Slot { origin: Frozen<Origin>, closes_on_exec: Bool = false }
 type Process { program: List<u8>, handles: List<Slot?> = List.filled(max_handles, none) }
@@ -59,6 +59,7 @@ fn Tracer.explain(self, pid: Pid, event: Event, memory: [u8]) -> Traced {
   match event {
     :crash(fault, address) =>
       :crash(Crash { pid, program: @processes[pid].program, fault, address })
+    :still_running => :still_running
     :call(request, outcome, moves_own_file) => {
       process = @processes[pid]
       origin = process.origin(request)
@@ -103,7 +104,7 @@ fn Process.origin(self, request: Request) -> read Origin? {
 
 fn Tracer.follow(edit self, pid: Pid, event: Event, memory: [u8]) {
   match event {
-    :call(_, :error(_), _) => {}
+    :call(_, :error(_), _) | :still_running => {}
     :crash(_, _) | :call(:exit(_), _, _) => @processes.swap_remove(pid)
     :call(:fork, :ok(child), _) => @processes[child] = copy @processes[pid]
     :call(:open(path, flags), :ok(handle), _) => {
