@@ -1,7 +1,7 @@
 # Notes
 
 ## Open questions about the spec
-- Should `--output` give up rule 2 in the folders that it names? Its ticket says that files left unchanged don't hold an output folder back, but a wildcard there would let a file that was only read or run be changed. The ticket doesn't name rule 2, so such a file still holds its folder back. A tool that reads its fresh pages, and doesn't just `stat` them, therefore still gets exact rules.
+None.
 
 ## Rules that must always hold
 1. Every call that succeeded in my training runs is allowed by the policy.
@@ -17,7 +17,7 @@
 11. A tree is learned only if enough different subfolders, and enough different files, below it were used in that way.
 12. At or below a private path, the learned policy allows only what a training run did to that very path.
 13. `--output` changes what's allowed only below the paths that I name, and only for `write`, `create` and `delete`.
-14. An output folder gets a wide rule only if enough different files were really changed in that way.
+14. An output folder gets a wide rule only if enough different files were changed in that way. "Changed" means that a successful call needed that kind of rule, even if no byte changed.
 15. If a process crashes in a run that finishes, `learn` and `check` say so.
 16. No part of a policy that I give is silently ignored, apart from its comments.
 
@@ -29,10 +29,15 @@ They all hold with any mix of trees, private paths and output folders.
 - A run can't start with a program that has a space in its path.
 - Temporary files that are opened with READ count toward their folder's `read`, even if they're only written. `--private` can prevent that.
 - Running a program isn't reading it, for rule 9. It needs only `exec`, or nothing if a run starts with it, though the program can then look at its own image in memory.
+- `--output` doesn't give up rule 2, so a page that's only read holds its folder back.
+- Outputs that are saved through one temporary name count as one file.
+- A failed call protects nothing, and doesn't affect `check`'s exit code, even if it's an attack on a target that the machine file lacks.
+- A deadlock's report names no process or call.
+- There's no limit on memory, apart from `--max-disk`.
 
 ## Other rules
 - An open for both reading and writing needs only `read`, and each write through its handle needs `write`. An open that truncates, or that's for writing alone, needs `write` at once.
-- A folder takes three different paths and three different files, unless `--widen-at` says otherwise. They're counted over all the training runs, and separately for each kind of access. A file is known by the first path that it had, so renaming it doesn't make it count again, and a file that later takes its path isn't credited with its uses. Outputs that all begin at one temporary name count as one.
+- A folder takes three different paths and three different files, unless `--widen-at` says otherwise. They're counted over all the training runs, and separately for each kind of access. A file is known by the first path that it had, so renaming it doesn't make it count again, and a file that later takes its path isn't credited with its uses.
 - A file stays a run's own through renames, and that doesn't pass to another file that takes its path, or to the next run. Opening an existing file with CREATE doesn't make it the run's own.
 - Renaming a run's own file doesn't count as reading it. Renaming any other file protects the source from changes, as a file that was read. It counts toward the folder's `read` neither as a path nor as a file, but it's among that rule's evidence if the folder earns it anyway.
 - A folder's `*` doesn't take in its subfolders. Each has to earn its own, unless a tree covers it.

@@ -28,6 +28,8 @@ Each quoted command is one run, on a new copy of the machine. Its first space be
 
 `[3 /bin/cc]` is the process, and `from 1:3` means that its handle is a copy of the one that process 1 opened as 3.
 
+**Read `check`'s `failed:` lines too, even when it passes.** They list the calls that the policy doesn't allow but that failed anyway, and they don't affect the exit code. An attack on a file or a server that your machine file lacks shows only there.
+
 If any process crashed in a run that finished, `learn` and `check` say so, straight after that run's exit code:
 
     # run 2 had 2 crashes, the first in [2 /bin/cc]: division by zero at 0x0008

@@ -1,5 +1,7 @@
 # Reviews
 
+Each review describes the program as it was then. The bug below has been fixed, and the owner has settled all twelve questions. NOTES.md and README.md say what holds today.
+
 ## 2027-01-08, at 2bee4dc
 
 No bug found.
