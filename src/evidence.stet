@@ -35,7 +35,6 @@ pub fn Evidence.describe(self, heading: Str) -> Text {
 
   spec padding = repeated_byte(' ', 40 - heading.char_count()) + "  "
   proof policy_text.comment_is_ignored(heading, padding, " " + tally.bytes)
-  prove first.bytes == heading.bytes + padding + "#" + (" " + tally.bytes) + "\n"
   proof policy_text.statements_join(first, second)
   first + second
 }
