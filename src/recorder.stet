@@ -118,7 +118,7 @@ fn Recorder.rules(self, widening: Widening) -> List<(Rule, List<Need>)> {
   rules
 }
 
-// Rules 1 to 4, 8, 11, 12 and 14 of NOTES.md, for the calls that were recorded.
+// Rules 1 to 4 and 10 of NOTES.md, for the calls that were recorded.
 pub spec fn Recorder.justifies(self, rules: [Rule], widening: Widening) -> Bool {
   allows_all(rules, @history)
     and protects_inputs(rules, @history, @started, widening)
