@@ -1,9 +1,10 @@
-// These tests run the real main, with its files and streams simulated.
+// These tests run the real main, with its files and streams simulated. This file has the shared
+// helpers and each command's main job, and end_to_end/ has a file for each other subject.
 import server/scenarios { CommandResult, run_command, write_file }
 import ./calls
 import ./families { Families, Family }
 import ./samples { exact, need }
-import ./trainings { Plans, Use, all_files, is_only_read_or_run, is_read_or_run, is_used }
+import ./trainings { Plans, Use, all_files, is_only_read_or_run, is_used }
 
 const small_machine = """
   file /src/a "one"
@@ -21,12 +22,21 @@ const small_machine = """
   end
   """
 
-fn with_tool(scene: fn()) {
+pub fn with_tool(scene: fn()) {
   scenarios.run(main, autostart: false, files: [("small", small_machine)], scene)
 }
 
 // The step limit ends a run that a damaged copy of the machine file would send into a loop.
-fn sysrec(arguments: Str) -> CommandResult { run_command("{arguments} -m small --max-steps 9999") }
+pub fn sysrec(arguments: Str) -> CommandResult {
+  run_command("{arguments} -m small --max-steps 9999")
+}
+
+pub fn learn_on(machine_file: Str, runs: Str) -> CommandResult {
+  write_file("tools", machine_file)
+  sysrec("learn -m tools {runs}")
+}
+
+pub const training = "'/cat src/a' '/cat src/b' '/cat src/c'"
 
 test "trace prints each call" with scenarios {
   stdout = """
@@ -43,7 +53,68 @@ test "trace prints each call" with scenarios {
   })
 }
 
-const training = "'/cat src/a' '/cat src/b' '/cat src/c'"
+// It makes every kind of call, and each one succeeds.
+const every_call = """
+  server 1.2.3.4:5 ""
+  program /bin/all
+    sys mkdir, "d"
+    sys chdir, "d"
+    sys open, "a", WRITE|CREATE|EXCLUSIVE
+    sys dup, 3
+    sys dup2, 4, 1
+    sys write, 1, "hi", 2
+    sys close, 3
+    sys rename, "a", "b"
+    sys stat, "b"
+    sys list, ".", 0, 999, 8
+    sys unlink, "b"
+    sys rmdir, "."
+    sys pipe, 999
+    sys read, 0, 999, 8
+    sys connect, "\\x01\\x02\\x03\\x04\\x00\\x05"
+    sys fork
+    jne r0, 0, parent
+    sys exec, "../bin/quit", "now"
+  parent:
+    sys wait, r0
+    sys exit, r0
+  end
+  program /bin/quit
+    sys exit, 0x1c8
+  end
+  """
+
+test "trace decodes every kind of call" with scenarios {
+  stdout = """
+    [1 /bin/all] mkdir(/d) = 0
+    [1 /bin/all] chdir(/d) = 0
+    [1 /bin/all] open(/d/a, WRITE|CREATE|EXCLUSIVE) = 3
+    [1 /bin/all] dup(3</d/a>) = 4
+    [1 /bin/all] dup2(4</d/a, from 1:3>, 1) = 1
+    [1 /bin/all] write(1</d/a, from 1:3>, "hi", 2) = 2
+    [1 /bin/all] close(3</d/a>) = 0
+    [1 /bin/all] rename(/d/a, /d/b) = 0
+    [1 /bin/all] stat(/d/b) = 2
+    [1 /bin/all] list(/d, 0, "b", 8) = 1
+    [1 /bin/all] unlink(/d/b) = 0
+    [1 /bin/all] rmdir(/d) = 0
+    [1 /bin/all] pipe([3, 5]) = 0
+    [1 /bin/all] read(0<console>, "", 8) = 0
+    [1 /bin/all] connect(1.2.3.4:5) = 6
+    [1 /bin/all] fork() = 2
+    [2 /bin/all] exec(/bin/quit, "now") = 0
+    [2 /bin/quit] exit(200) = 0
+    [1 /bin/all] wait(2) = 200
+    [1 /bin/all] exit(200) = 0
+    # run 1, "/bin/all", exited with 200
+
+    """
+  expect calls.Call.all.all(call => stdout.contains("] {call.name}("))
+  with_tool(() => {
+    write_file("tools", every_call)
+    expect sysrec("trace -m tools /bin/all") == CommandResult { stdout }
+  })
+}
 
 test "learn prints each rule with its evidence" with scenarios {
   stdout = """
@@ -121,69 +192,6 @@ test "check follows a child into another program, in the folder that it inherite
   })
 }
 
-// It makes every kind of call, and each one succeeds.
-const every_call = """
-  server 1.2.3.4:5 ""
-  program /bin/all
-    sys mkdir, "d"
-    sys chdir, "d"
-    sys open, "a", WRITE|CREATE|EXCLUSIVE
-    sys dup, 3
-    sys dup2, 4, 1
-    sys write, 1, "hi", 2
-    sys close, 3
-    sys rename, "a", "b"
-    sys stat, "b"
-    sys list, ".", 0, 999, 8
-    sys unlink, "b"
-    sys rmdir, "."
-    sys pipe, 999
-    sys read, 0, 999, 8
-    sys connect, "\\x01\\x02\\x03\\x04\\x00\\x05"
-    sys fork
-    jne r0, 0, parent
-    sys exec, "../bin/quit", "now"
-  parent:
-    sys wait, r0
-    sys exit, r0
-  end
-  program /bin/quit
-    sys exit, 0x1c8
-  end
-  """
-
-test "trace decodes every kind of call" with scenarios {
-  stdout = """
-    [1 /bin/all] mkdir(/d) = 0
-    [1 /bin/all] chdir(/d) = 0
-    [1 /bin/all] open(/d/a, WRITE|CREATE|EXCLUSIVE) = 3
-    [1 /bin/all] dup(3</d/a>) = 4
-    [1 /bin/all] dup2(4</d/a, from 1:3>, 1) = 1
-    [1 /bin/all] write(1</d/a, from 1:3>, "hi", 2) = 2
-    [1 /bin/all] close(3</d/a>) = 0
-    [1 /bin/all] rename(/d/a, /d/b) = 0
-    [1 /bin/all] stat(/d/b) = 2
-    [1 /bin/all] list(/d, 0, "b", 8) = 1
-    [1 /bin/all] unlink(/d/b) = 0
-    [1 /bin/all] rmdir(/d) = 0
-    [1 /bin/all] pipe([3, 5]) = 0
-    [1 /bin/all] read(0<console>, "", 8) = 0
-    [1 /bin/all] connect(1.2.3.4:5) = 6
-    [1 /bin/all] fork() = 2
-    [2 /bin/all] exec(/bin/quit, "now") = 0
-    [2 /bin/quit] exit(200) = 0
-    [1 /bin/all] wait(2) = 200
-    [1 /bin/all] exit(200) = 0
-    # run 1, "/bin/all", exited with 200
-
-    """
-  expect calls.Call.all.all(call => stdout.contains("] {call.name}("))
-  with_tool(() => {
-    write_file("tools", every_call)
-    expect sysrec("trace -m tools /bin/all") == CommandResult { stdout }
-  })
-}
-
 test "every call of every run is learned and checked" with scenarios {
   runs = " /bin/all".repeat(5)
   needed = """
@@ -203,199 +211,11 @@ test "every call of every run is learned and checked" with scenarios {
   })
 }
 
-// A machine whose build tool opens three logs in `folder`, and then runs `last_line`.
-fn build_tool(folder: Str, flags: Str, last_line: Str = "") -> Text {
-  """
-    folder {folder}
-    program /opt/tool/build
-      sys open, "{folder}/a.log", {flags}
-      sys open, "{folder}/b.log", {flags}
-      sys open, "{folder}/c.log", {flags}
-      {last_line}
-      sys exit, 0
-    end
-    """
-}
-
-const overwrite_tool = `sys open, "/opt/tool/build", WRITE|TRUNCATE`
-
-const old_logs = """
-  file /opt/tool/a.log "old"
-  file /opt/tool/b.log "old"
-  file /opt/tool/c.log "old"
-
-  """
-
-fn learn_on(machine_file: Str, runs: Str) -> CommandResult {
-  write_file("tools", machine_file)
-  sysrec("learn -m tools {runs}")
-}
-
-test "a tool that writes logs beside itself may not overwrite its program" with scenarios {
-  command = each("/opt/tool/build", "opt/../opt/tool//build all")
-  stdout = """
-    # run 1, "{command}", exited with 0
-    # 7 rules, with a folder for 3 or more files. 0 failed calls earned nothing.
-
-    call exit                                 # 1 call in 1 run
-      # run 1: [1 /opt/tool/build] exit(0) = 0
-
-    write /opt/tool/a.log                     # 1 call in 1 run
-      # run 1: [1 /opt/tool/build] open(/opt/tool/a.log, WRITE|CREATE) = 3
-    write /opt/tool/b.log                     # 1 call in 1 run
-      # run 1: [1 /opt/tool/build] open(/opt/tool/b.log, WRITE|CREATE) = 4
-    write /opt/tool/c.log                     # 1 call in 1 run
-      # run 1: [1 /opt/tool/build] open(/opt/tool/c.log, WRITE|CREATE) = 5
-
-    create /opt/tool/a.log                    # 1 call in 1 run
-      # run 1: [1 /opt/tool/build] open(/opt/tool/a.log, WRITE|CREATE) = 3
-    create /opt/tool/b.log                    # 1 call in 1 run
-      # run 1: [1 /opt/tool/build] open(/opt/tool/b.log, WRITE|CREATE) = 4
-    create /opt/tool/c.log                    # 1 call in 1 run
-      # run 1: [1 /opt/tool/build] open(/opt/tool/c.log, WRITE|CREATE) = 5
-
-    """
+test "tree draws a policy" with scenarios {
   with_tool(() => {
-    learned = learn_on(build_tool("/opt/tool", "WRITE|CREATE"), "'{command}'")
-    write_file("policy", learned.stdout)
-    write_file("update", build_tool("/opt/tool", "WRITE|CREATE", overwrite_tool))
-    checked = sysrec("check -p policy -m update '{command}'")
-    expect checked.stdout.contains("# 1 of 5 calls would have been refused.\n")
-    expect checked.stdout.contains("\nrefused: write /opt/tool/build ")
-    expect checked.exit_code == 1
-    expect learned == CommandResult { stdout }
-  })
-}
-
-test "a program that makes no call is kept from another run's deleting" with scenarios {
-  programs = """
-    program /bin/clean
-      sys unlink, "/opt/tool/a.log"
-      sys unlink, "/opt/tool/b.log"
-      sys unlink, "/opt/tool/c.log"
-      sys exit, 0
-    end
-    program /opt/tool/build
-      div r1, 0
-    end
-    """
-  stdout = """
-    # run 1, "/bin/clean", exited with 0
-    # run 2, "/opt/tool/build", exited with 255
-    # run 2 had 1 crash, the first in [1 /opt/tool/build]: division by zero at 0x0000
-    # 4 rules, with a folder for 3 or more files. 0 failed calls earned nothing.
-
-    call exit                                 # 1 call in 1 run
-      # run 1: [1 /bin/clean] exit(0) = 0
-
-    delete /opt/tool/a.log                    # 1 call in 1 run
-      # run 1: [1 /bin/clean] unlink(/opt/tool/a.log) = 0
-    delete /opt/tool/b.log                    # 1 call in 1 run
-      # run 1: [1 /bin/clean] unlink(/opt/tool/b.log) = 0
-    delete /opt/tool/c.log                    # 1 call in 1 run
-      # run 1: [1 /bin/clean] unlink(/opt/tool/c.log) = 0
-
-    """
-  with_tool(() => {
-    expect learn_on(old_logs + programs, "/bin/clean /opt/tool/build") == CommandResult { stdout }
-  })
-}
-
-test "a tool that rewrites itself widens writing, but not creating" with scenarios {
-  stdout = """
-    # run 1, "/opt/tool/build", exited with 0
-    # 5 rules, with a folder for 3 or more files. 0 failed calls earned nothing.
-
-    call exit                                 # 1 call in 1 run
-      # run 1: [1 /opt/tool/build] exit(0) = 0
-
-    write /opt/tool/*                         # 4 calls in 1 run
-      # run 1: [1 /opt/tool/build] open(/opt/tool/a.log, WRITE|CREATE) = 3
-      # 4 names used: a.log, b.log, c.log, build
-
-    create /opt/tool/a.log                    # 1 call in 1 run
-      # run 1: [1 /opt/tool/build] open(/opt/tool/a.log, WRITE|CREATE) = 3
-    create /opt/tool/b.log                    # 1 call in 1 run
-      # run 1: [1 /opt/tool/build] open(/opt/tool/b.log, WRITE|CREATE) = 4
-    create /opt/tool/c.log                    # 1 call in 1 run
-      # run 1: [1 /opt/tool/build] open(/opt/tool/c.log, WRITE|CREATE) = 5
-
-    """
-  with_tool(() => {
-    expect learn_on(build_tool("/opt/tool", "WRITE|CREATE", overwrite_tool), "/opt/tool/build")
-      == CommandResult { stdout }
-  })
-}
-
-test "reading widens to a tool's own folder" with scenarios {
-  stdout = """
-    # run 1, "/opt/tool/build", exited with 0
-    # 2 rules, with a folder for 3 or more files. 0 failed calls earned nothing.
-
-    call exit                                 # 1 call in 1 run
-      # run 1: [1 /opt/tool/build] exit(0) = 0
-
-    read /opt/tool/*                          # 3 calls in 1 run
-      # run 1: [1 /opt/tool/build] open(/opt/tool/a.log, READ) = 3
-      # 3 names used: a.log, b.log, c.log
-
-    """
-  with_tool(() => {
-    expect learn_on(old_logs + build_tool("/opt/tool", "READ"), "/opt/tool/build")
-      == CommandResult { stdout }
-  })
-}
-
-test "changes widen to a folder below a tool's own" with scenarios {
-  stdout = """
-    # run 1, "/opt/tool/build", exited with 0
-    # 3 rules, with a folder for 3 or more files. 0 failed calls earned nothing.
-
-    call exit                                 # 1 call in 1 run
-      # run 1: [1 /opt/tool/build] exit(0) = 0
-
-    write /opt/tool/log/*                     # 3 calls in 1 run
-      # run 1: [1 /opt/tool/build] open(/opt/tool/log/a.log, WRITE|CREATE) = 3
-      # 3 names used: a.log, b.log, c.log
-
-    create /opt/tool/log/*                    # 3 calls in 1 run
-      # run 1: [1 /opt/tool/build] open(/opt/tool/log/a.log, WRITE|CREATE) = 3
-      # 3 names used: a.log, b.log, c.log
-
-    """
-  with_tool(() => {
-    expect learn_on(build_tool("/opt/tool/log", "WRITE|CREATE"), "/opt/tool/build")
-      == CommandResult { stdout }
-  })
-}
-
-test "what was read or run can be changed only as it was in training" (plans: Plans)
-    with scenarios {
-  with_tool(() => {
-    runs = trainings.operands(plans)
-    learned = learn_on(trainings.machine_file(plans), "--widen-at 2 {runs}")
-    expect learned.exit_code == 0
-    write_file("policy", learned.stdout)
-    expect sysrec("check -p policy -m tools {runs}").exit_code == 0
-
-    rules = policy_text.parse(learned.stdout)
-    for file in all_files() {
-      for use in Use.all {
-        is_allowed = policy.allows(rules, need(use.access, file.path()))
-        if use.is_change and is_read_or_run(plans, file) {
-          expect is_allowed == is_used(plans, use, file)
-        }
-
-        // Nothing else stops a folder from widening, and only calls count toward it.
-        neighbors = all_files().filter(other => other.folder == file.folder)
-        has_unchanged_input =
-          neighbors.any(other => is_read_or_run(plans, other) and not is_used(plans, use, other))
-        widens = use != :exec
-          and neighbors.count(other => is_used(plans, use, other)) >= 2
-          and not (use.is_change and has_unchanged_input)
-        expect is_allowed == (is_used(plans, use, file) or widens)
-      }
-    }
+    write_file("policy", "read /src/*")
+    expect run_command("tree -p policy")
+      == CommandResult { stdout: "read /src/  [allow any name]\n" }
   })
 }
 
@@ -437,14 +257,15 @@ test "a tool that saves files by renaming them earns no reading" with scenarios 
   })
 }
 
-// Checks a run against the policy that saving those files earns.
+// Checks a run against the policy that a tool earns by saving files in /home/ann through renames.
 fn check_as_saver(machine_file: Str, run: Str) -> CommandResult {
   write_file("tools", machine_file)
   write_file("policy", "call exit\nwrite /home/ann/*\ncreate /home/ann/*\ndelete /home/ann/*\n")
   sysrec("check -p policy -m tools {run}")
 }
 
-test "that tool may save more files, but not read a secret beside them" with scenarios {
+test "a tool that saves by renaming may save more files, but not read a secret beside them"
+    with scenarios {
   tools = """
     file /home/ann/secret "pin"
     file /home/ann/e.tmp "stale"
@@ -471,7 +292,7 @@ test "that tool may save more files, but not read a secret beside them" with sce
   })
 }
 
-test "a secret isn't a run's own for being opened with CREATE, or moved over a file that is"
+test "a secret isn't a run's own for being opened with CREATE, or moved over the run's own file"
     with scenarios {
   tools = """
     file /home/ann/secret "pin"
@@ -653,14 +474,6 @@ test "outputs that begin at one temporary name count as one, unlike the inputs t
   })
 }
 
-test "tree draws a policy" with scenarios {
-  with_tool(() => {
-    write_file("policy", "read /src/*")
-    expect run_command("tree -p policy")
-      == CommandResult { stdout: "read /src/  [allow any name]\n" }
-  })
-}
-
 test "bad input exits with 2, and says where it is" with scenarios {
   with_tool(() => {
     write_file("bad", "\nfolder tmp")
@@ -828,14 +641,6 @@ test "a run's program and argument are the bytes that were typed" with scenarios
   with_tool(() => {
     write_file("tools", tools)
     expect sysrec("trace -m tools '{typed}'") == CommandResult { stdout }
-  })
-}
-
-test "a tool whose name isn't UTF-8 may not overwrite its program either" with scenarios {
-  tool = build_tool("/opt/tool", "WRITE|CREATE").replace("/opt/tool/build", `"/opt/tool/\xff"`)
-  with_tool(() => {
-    learned = learn_on(tool, "'/opt/tool/{system.decode_file_name([0xff])}'")
-    expect learned.stdout.contains("\nwrite /opt/tool/a.log ") and not learned.stdout.contains("*")
   })
 }
 
@@ -1298,7 +1103,8 @@ test "a page that was only passed to stat doesn't hold back an output folder" wi
   })
 }
 
-test "that page holds back a folder that isn't an output folder" with scenarios {
+test "a page that was only passed to stat holds back a folder that isn't an output folder"
+    with scenarios {
   options = each("", "--output /ou", "--output /out/d", "--output /out/en", "--output /src")
   stdout = """
     # run 1, "/bin/doc", exited with 0
@@ -1609,7 +1415,8 @@ test "a file that's opened with CREATE and only read can't be emptied or deleted
   })
 }
 
-test "that file holds nothing back once another run writes it" with scenarios {
+test "a file that's opened with CREATE and read holds nothing back once another run writes it"
+    with scenarios {
   stdout = """
     # run 1, "/bin/t", exited with 0
     # run 2, "/bin/u", exited with 0
@@ -1639,7 +1446,8 @@ test "that file holds nothing back once another run writes it" with scenarios {
   })
 }
 
-test "such a file holds back a tree for writing, but not one for creating" with scenarios {
+test "a file that's opened with CREATE and only read bars a tree for write, but not for create"
+    with scenarios {
   tools = """
     file /out/x/db "db"
     file /out/y/old "x"
@@ -1830,10 +1638,9 @@ test "a machine file's path that runs into a # exits with 2" with scenarios {
 
 test "a second policy exits with 2, and doesn't replace the first" with scenarios {
   with_tool(() => {
-    write_file("tools", sharp_tool)
     write_file("base", "call exit\n")
     write_file("loose", "call exit\nread /**\n")
-    result = sysrec("check -p {each("base", "missing")} --policy loose -m tools /bin/t")
+    result = sysrec("check -p {each("base", "missing")} --policy loose /cat")
     expect result.exit_code == 2 and result.stdout == "" and result.stderr.contains("--policy")
   })
 }
@@ -1860,7 +1667,7 @@ test "check and tree take just one policy, however it's given" with scenarios {
   })
 }
 
-test "a run or a file that's named like the option isn't a second policy" with scenarios {
+test "a run or a file that's named -p isn't a second policy" with scenarios {
   with_tool(() => {
     write_file("policy", "call exit")
     write_file("-p", "program /-p\nsys exit, 0\nend")
@@ -1868,7 +1675,7 @@ test "a run or a file that's named like the option isn't a second policy" with s
   })
 }
 
-test "a repeated number still takes its last value" with scenarios {
+test "an option that takes a number keeps its last value" with scenarios {
   with_tool(() => {
     expect sysrec("learn --max-steps 1 --widen-at 9 --widen-at 3 {training}")
       == sysrec("learn {training}")
