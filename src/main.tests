@@ -2,7 +2,6 @@
 // helpers and each command's main job, and end_to_end/ has a file for each other subject.
 import server/scenarios { CommandResult, run_command, write_file }
 import ./calls
-import ./families { Families, Family }
 
 const small_machine = """
   file /src/a "one"
@@ -228,144 +227,6 @@ test "bad input exits with 2, and says where it is" with scenarios {
   })
 }
 
-test "a run that doesn't finish exits with 3" with scenarios {
-  with_tool(() => {
-    write_file("spin", "program /spin\njump 0\nend")
-    expect sysrec("trace -m spin /spin") == CommandResult {
-      exit_code: 3,
-      stderr: "sysrec: run 1, \"/spin\", didn't finish within --max-steps\n",
-    }
-
-    expect sysrec("trace /secret") == CommandResult {
-      exit_code: 3,
-      stderr: "sysrec: run 1, \"/secret\", couldn't start: NOT_PROGRAM\n",
-    }
-  })
-}
-
-test "a run that doesn't finish gives no policy, and passes no check" with scenarios {
-  action = each("learn", "check -p policy")
-  (stuck, why) = each(
-    ("/spin", "didn't finish within --max-steps"),
-    ("/hang", "can't finish, since every process is waiting"),
-    ("/gone", "couldn't start: MISSING"),
-  )
-  with_tool(() => {
-    write_file("spin", "program /spin\njump 0\nend")
-    write_file("hang", "program /hang\nsys pipe, 999\nsys read, 3, 999, 1\nend")
-    write_file("policy", sysrec("learn '/cat src/a'").stdout + "call pipe")
-    expect sysrec("{action} -m spin -m hang '/cat src/a' {stuck} '/cat src/a'") == CommandResult {
-      exit_code: 3,
-      stdout: "# run 1, \"/cat src/a\", exited with 0\n",
-      stderr: "sysrec: run 2, \"{stuck}\", {why}\n",
-    }
-  })
-}
-
-test "a run ends at the write that would pass --max-disk, and freed space is used again"
-    with scenarios {
-  tools = """
-    file /old "12"
-    program /bin/log
-      sys open, "/a", WRITE|CREATE
-      sys write, 3, "abcd", 4
-      sys unlink, "/a"
-      sys close, 3
-      sys unlink, "/old"
-      sys open, "/b", WRITE|CREATE
-      sys write, 3, "abcdef", 6
-      sys unlink, "/b"
-      sys open, "/c", WRITE|CREATE
-      sys write, 4, "x", 1
-      sys exit, 0
-    end
-    """
-  stdout = """
-    [1 /bin/log] open(/a, WRITE|CREATE) = 3
-    [1 /bin/log] write(3</a>, "abcd", 4) = 4
-    [1 /bin/log] unlink(/a) = 0
-    [1 /bin/log] close(3</a>) = 0
-    [1 /bin/log] unlink(/old) = 0
-    [1 /bin/log] open(/b, WRITE|CREATE) = 3
-    [1 /bin/log] write(3</b>, "abcdef", 6) = 6
-    [1 /bin/log] unlink(/b) = 0
-    [1 /bin/log] open(/c, WRITE|CREATE) = 4
-
-    """
-  stderr = "sysrec: run 1, \"/bin/log\", didn't finish within --max-disk\n"
-  with_tool(() => {
-    write_file("tools", tools)
-    expect sysrec("trace -m tools --max-disk 4 /bin/log")
-      == CommandResult { exit_code: 3, stdout, stderr }
-  })
-}
-
-test "each run may add up to --max-disk, and one that doesn't finish gives no policy or verdict"
-    with scenarios {
-  action = each("learn", "check -p policy")
-  tools = """
-    program /log
-      sys open, "/new", WRITE|CREATE
-      sys write, 3, 0, 5
-      sys exit, 0
-    end
-    """
-  with_tool(() => {
-    write_file("policy", learn_on(tools, "/log '/cat src/a'").stdout)
-    expect sysrec("{action} -m tools --max-disk 5 /log /log").exit_code == 0
-    expect sysrec("{action} -m tools --max-disk {Int.max_value()} /log").exit_code == 0
-    expect sysrec("{action} -m tools --max-disk -1 /log").exit_code == 2
-    for limit in [0, 4] {
-      expect sysrec("{action} -m tools --max-disk {limit} '/cat src/a' /log /log")
-        == CommandResult {
-          exit_code: 3,
-          stdout: "# run 1, \"/cat src/a\", exited with 0\n",
-          stderr: "sysrec: run 2, \"/log\", didn't finish within --max-disk\n",
-        }
-    }
-  })
-}
-
-// It reads the secret, and leaves behind a child that never ends.
-const lingering_thief = """
-  program /thief
-    sys open, "/secret", READ
-    sys fork
-  spin: jeq r0, 0, spin
-    sys exit, 0
-  end
-  """
-
-test "a run can't hide its refusals by never finishing" with scenarios {
-  stdout = """
-    # 1 of 3 calls would have been refused.
-
-    refused: read /secret                     # 1 call in 1 run
-      # run 1: [1 /thief] open(/secret, READ) = 3
-
-    """
-  stderr = "sysrec: run 1, \"/thief\", didn't finish within --max-steps\n"
-  with_tool(() => {
-    write_file("thief", lingering_thief)
-    write_file("policy", "call fork\ncall exit")
-    expect sysrec("check -p policy -m thief /thief")
-      == CommandResult { exit_code: 3, stdout, stderr }
-
-    // With nothing refused so far, a report would read like a pass.
-    write_file("policy", "call fork\ncall exit\nread /secret")
-    expect sysrec("check -p policy -m thief /thief") == CommandResult { exit_code: 3, stderr }
-  })
-}
-
-test "a run that can't start doesn't hide an earlier one's refusals" with scenarios {
-  with_tool(() => {
-    write_file("policy", sysrec("learn {training}").stdout)
-    checked = sysrec("check -p policy '/cat secret' /mistyped")
-    expect checked.stdout.contains("\nrefused: read /secret ")
-    expect checked.exit_code == 3
-  })
-}
-
 test "a run's program and argument are the bytes that were typed" with scenarios {
   tools = """
     file "/caf\\xe9" ""
@@ -418,105 +279,6 @@ test "a --tree-at below 2 exits with 2 before any run" with scenarios {
   with_tool(() => {
     result = sysrec("learn --tree-at {each("1", "0", "-3", "x")} {training}")
     expect result.exit_code == 2 and result.stdout == "" and result.stderr.contains("--tree-at")
-  })
-}
-
-test "learn says that children crashed, but an exit with 255 is no crash" with scenarios {
-  tools = """
-    file /in "x"
-    program /bin/make
-      sys fork
-      jeq r0, 0, one
-      sys wait, r0
-      sys fork
-      jeq r0, 0, two
-      sys wait, r0
-      sys exit, 0
-    one:
-      sys exec, "/bin/c c", ""
-    two:
-      load r0, 65535
-    end
-    program "/bin/c c"
-      set r2, 0
-      div r0, r2
-      sys open, "/in", READ
-      sys exit, 0
-    end
-    program /bin/quit
-      sys exit, 255
-    end
-    """
-  stdout = """
-    # run 1, "/bin/make", exited with 0
-    # run 1 had 2 crashes, the first in [2 /bin/c%20c]: division by zero at 0x0008
-    # run 2, "/bin/quit", exited with 255
-    # 4 rules, with a folder for 3 or more files. 0 failed calls earned nothing.
-
-    call exit                                 # 2 calls in 2 runs
-      # run 1: [1 /bin/make] exit(0) = 0
-    call fork                                 # 2 calls in 1 run
-      # run 1: [1 /bin/make] fork() = 2
-    call wait                                 # 2 calls in 1 run
-      # run 1: [1 /bin/make] wait(2) = 255
-
-    exec /bin/c%20c                           # 1 call in 1 run
-      # run 1: [2 /bin/make] exec(/bin/c%20c, "") = 0
-
-    """
-  with_tool(() => {
-    expect learn_on(tools, "/bin/make /bin/quit") == CommandResult { stdout }
-  })
-}
-
-test "check tells of each run's crashes, and still passes" with scenarios {
-  stdout = """
-    # run 1, "/bin/t", exited with 255
-    # run 1 had 1 crash, the first in [1 /bin/t]: bad address at 0x0000
-    # run 2, "/bin/t again", exited with 255
-    # run 2 had 1 crash, the first in [1 /bin/t]: bad address at 0x0000
-    # 0 of 0 calls would have been refused.
-
-    """
-  with_tool(() => {
-    write_file("policy", "call exit\n")
-    write_file("tools", "program /bin/t\n  load r0, 65535\nend\n")
-    expect sysrec("check -p policy -m tools /bin/t '/bin/t again'") == CommandResult { stdout }
-  })
-}
-
-// The comment for a run with crashes. Its plan says how many there are, and in which programs, and
-// its trace shows which is first.
-fn crash_comment(run: Int, family: Family, traced: [Str]) -> Text {
-  crashes = traced.filter(line => line.contains("] crashed: "))
-  expect crashes.size == family.crash_count()
-  first = crashes.first() else return ""
-  (process, some(why)) = first.cut_text("] crashed: ") else panic("the line has those words")
-  pid = process[1..].to_int() else panic("a crash's line starts with its process")
-  count: Text = if crashes.size == 1 { "1 crash" } else { "{crashes.size} crashes" }
-  "# run {run} had {count}, the first in [{pid} {family.last_program(run, pid)}]: {why}\n"
-}
-
-test "learn and check tell of every run in which a process crashed" (runs: Families)
-    with scenarios {
-  with_tool(() => {
-    write_file("tools", families.machine_file(runs))
-    write_file("policy", "")
-
-    var operands = "-m tools", comments = ""
-    for index, family in runs {
-      run = index + 1
-      operands += " /run{run}"
-      traced = run_command("trace -m tools /run{run}").stdout
-
-      // A trace has the crashes' own lines, so it gains no comment.
-      (events, some(ending)) = traced.cut_text("# run 1, ") else panic("the run finishes")
-      expect ending.lines().size == 1
-      comments += "# run {run}, {ending}{crash_comment(run, family, events.lines())}"
-    }
-
-    printed = run_command("{each("learn", "check -p policy")} {operands}").stdout
-    expect printed.starts_with(comments) and not printed[comments.size..].contains("crash")
   })
 }
 
