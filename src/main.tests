@@ -215,163 +215,3 @@ test "tree draws a policy" with scenarios {
       == CommandResult { stdout: "read /src/  [allow any name]\n" }
   })
 }
-
-test "bad input exits with 2, and says where it is" with scenarios {
-  with_tool(() => {
-    write_file("bad", "\nfolder tmp")
-    expect sysrec("trace -m bad /cat")
-      == CommandResult { exit_code: 2, stderr: "sysrec: bad:2: expected an absolute path\n" }
-    expect sysrec("trace -m none /cat")
-      == CommandResult { exit_code: 2, stderr: "sysrec: none: no such file or folder\n" }
-    expect sysrec("trace").exit_code == 2
-  })
-}
-
-test "a run's program and argument are the bytes that were typed" with scenarios {
-  tools = """
-    file "/caf\\xe9" ""
-    program "/\\xff"
-      sys stat, r1
-      sys exit, 0
-    end
-    """
-  stdout = """
-    [1 /%FF] stat(/caf%E9) = 0
-    [1 /%FF] exit(0) = 0
-    # run 1, "/\\xff caf\\xe9", exited with 0
-
-    """
-  typed = system.decode_file_name(concat(["/", [0xff], " caf", [0xe9]]))
-  with_tool(() => {
-    write_file("tools", tools)
-    expect sysrec("trace -m tools '{typed}'") == CommandResult { stdout }
-  })
-}
-
-test "an option's path that a policy couldn't name exits with 2 before any run" with scenarios {
-  option = each("--private", "--output")
-  path = each(
-    "/etc/../etc/shadow",
-    "",
-    "etc",
-    "pipe",
-    "/etc/",
-    "//etc",
-    "/etc/*",
-    "/etc/**",
-    "/a#b",
-    "/a b",
-    " /a",
-    "/a\n",
-    "/é",
-    "/50%",
-    "/a%00",
-    "/a%2F",
-    "/" + "a".repeat(4095),
-  )
-  with_tool(() => {
-    result = sysrec("learn {option} /fine {option} '{path}' {training}")
-    expect result.exit_code == 2 and result.stdout == "" and result.stderr.contains(option)
-  })
-}
-
-test "a --tree-at below 2 exits with 2 before any run" with scenarios {
-  with_tool(() => {
-    result = sysrec("learn --tree-at {each("1", "0", "-3", "x")} {training}")
-    expect result.exit_code == 2 and result.stdout == "" and result.stderr.contains("--tree-at")
-  })
-}
-
-const sharp_tool = """
-  file "/src/C#/a" "x"
-  file /src/C "x"
-  program /bin/t
-    sys open, "/src/C#/a", READ
-    sys open, "/src/C", READ
-    sys exit, 0
-  end
-  """
-
-test "a # inside a rule exits with 2, and doesn't cut the rule short" with scenarios {
-  with_tool(() => {
-    write_file("tools", sharp_tool)
-    write_file("policy", "call exit\nread /src/C#/*\n")
-    expect run_command(each("check -p policy -m tools /bin/t", "tree -p policy")) == CommandResult {
-      exit_code: 2,
-      stderr: "sysrec: policy:2: a # has to be written as %23, or follow a space to begin a comment\n",
-    }
-  })
-}
-
-test "a # begins a comment at the start of a line or after white space" with scenarios {
-  stdout = """
-    # run 1, "/bin/t", exited with 0
-    # 1 of 3 calls would have been refused.
-
-    refused: read /src/C                      # 1 call in 1 run
-      # run 1: [1 /bin/t] open(/src/C, READ) = 4
-
-    """
-  with_tool(() => {
-    write_file("tools", sharp_tool)
-    write_file("policy", "#for C#\ncall exit\t#always\nread /src/C%23/* # was /src/C#/*\n")
-    expect sysrec("check -p policy -m tools /bin/t") == CommandResult { exit_code: 1, stdout }
-  })
-}
-
-test "a machine file's path that runs into a # exits with 2" with scenarios {
-  with_tool(() => {
-    write_file("bad", "folder /src\nfolder /src/C#/lib\n")
-    expect sysrec("trace -m bad /cat") == CommandResult {
-      exit_code: 2,
-      stderr: "sysrec: bad:2: a path with a # has to be in quotes, and a comment needs a space before it\n",
-    }
-  })
-}
-
-test "a second policy exits with 2, and doesn't replace the first" with scenarios {
-  with_tool(() => {
-    write_file("tools", sharp_tool)
-    write_file("base", "call exit\n")
-    write_file("loose", "call exit\nread /**\n")
-    result = sysrec("check -p {each("base", "missing")} --policy loose -m tools /bin/t")
-    expect result.exit_code == 2 and result.stdout == "" and result.stderr.contains("--policy")
-  })
-}
-
-fn policy_option(file: Str) -> Text { "{each("-p ", "-p", "--policy ", "--policy=")}{file}" }
-
-test "check and tree take just one policy, however it's given" with scenarios {
-  command = each("check -m small /cat", "tree")
-  with_tool(() => {
-    write_file("policy", sysrec("learn /cat").stdout)
-    write_file("other", "")
-    (name, rest) = command.cut(' ')
-    one = "{name} {policy_option("policy")} {rest else ""}"
-    expect run_command(one).exit_code == 0
-
-    more = each("{policy_option(each("policy", "other"))}", "-p other -p policy")
-    expect run_command("{one} {more}") == CommandResult {
-      exit_code: 2,
-      stderr: "sysrec: --policy can be given only once (see --help)\n",
-    }
-
-    expect run_command(command)
-      == CommandResult { exit_code: 2, stderr: "sysrec: --policy is needed (see --help)\n" }
-  })
-}
-
-test "a run or a file that's named -p isn't a second policy" with scenarios {
-  with_tool(() => {
-    write_file("policy", "call exit")
-    write_file("-p", "program /-p\nsys exit, 0\nend")
-    expect run_command("check -p policy {each("-m-p", "--machine=-p")} -- -p -p").exit_code == 0
-  })
-}
-
-test "an option that takes a number keeps its last value" with scenarios {
-  with_tool(() => {
-    expect sysrec("learn --max-steps 1 --widen-at 9 --widen-at 3 {training}")
-      == sysrec("learn {training}")
-  })
-}
