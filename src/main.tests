@@ -50,6 +50,49 @@ test "trace prints each call" with scenarios {
   })
 }
 
+test "trace follows handles through fork and exec, and shows a child's crash" with scenarios {
+  tools = """
+    file /log ""
+    file /key "k"
+    program /bin/t
+      sys open, "/log", WRITE|APPEND
+      sys open, "/key", READ|CLOSE_ON_EXEC
+      sys dup2, 3, 1
+      sys fork
+      jeq r0, 0, child
+      sys wait, r0
+      sys stat, "log"
+      sys exit, 0
+    child:
+      sys exec, "bin/../bin/u", "go"
+    end
+    program /bin/u
+      sys write, 1, r1, 2
+      sys read, 4, 4096, 1
+      div r0, 0
+    end
+    """
+  stdout = """
+    [1 /bin/t] open(/log, WRITE|APPEND) = 3
+    [1 /bin/t] open(/key, READ|CLOSE_ON_EXEC) = 4
+    [1 /bin/t] dup2(3</log>, 1) = 1
+    [1 /bin/t] fork() = 2
+    [2 /bin/t] exec(/bin/u, "go") = 0
+    [2 /bin/u] write(1</log, from 1:3>, "go", 2) = 2
+    [2 /bin/u] read(4, "", 1) = BAD_HANDLE
+    [2] crashed: division by zero at 0x0050
+    [1 /bin/t] wait(2) = 255
+    [1 /bin/t] stat(/log) = 2
+    [1 /bin/t] exit(0) = 0
+    # run 1, "/bin/t", exited with 0
+
+    """
+  with_tool(() => {
+    write_file("tools", tools)
+    expect sysrec("trace -m tools /bin/t") == CommandResult { stdout }
+  })
+}
+
 // It makes every kind of call, and each one succeeds.
 const every_call = """
   server 1.2.3.4:5 ""
@@ -161,6 +204,36 @@ test "check shows what a new run would have had refused" with scenarios {
     expect sysrec("check -p policy '/cat src/../secret' '/cat gone'")
       == CommandResult { exit_code: 1, stdout }
     expect sysrec("check -p small /cat").exit_code == 2
+  })
+}
+
+test "check lists an attack on what the machine lacks as failed, and still passes" with scenarios {
+  tools = """
+    program /bin/t
+      sys open, "/home/ann/key", READ
+      sys connect, host
+      trap 99
+      sys exit, 0
+    host:
+      bytes 203, 0, 113, 9, 1, 187
+    end
+    """
+  stdout = """
+    # run 1, "/bin/t", exited with 0
+    # 0 of 4 calls would have been refused, apart from 3 that failed anyway.
+
+    failed: read /home/ann/key                # 1 call in 1 run
+      # run 1: [1 /bin/t] open(/home/ann/key, READ) = MISSING
+    failed: connect 203.0.113.9:443           # 1 call in 1 run
+      # run 1: [1 /bin/t] connect(203.0.113.9:443) = UNREACHABLE
+    failed: call invalid                      # 1 call in 1 run
+      # run 1: [1 /bin/t] call_99(?) = BAD_CALL
+
+    """
+  with_tool(() => {
+    write_file("tools", tools)
+    write_file("policy", "call exit\n")
+    expect sysrec("check -p policy -m tools /bin/t") == CommandResult { stdout }
   })
 }
 

@@ -1,6 +1,38 @@
 // The machine files and the policy that the command is given, and what's refused in them.
 import server/scenarios { CommandResult, run_command, write_file }
-import ../main { sysrec, with_tool }
+import ../main { learn_on, sysrec, with_tool }
+
+test "a later machine file replaces an earlier one's server" with scenarios {
+  tools = """
+    server 10.0.0.7:443 "old"
+    program /bin/t
+      sys connect, host
+      sys read, 3, 4096, 8
+      sys write, 1, 4096, r0
+      sys exit, 0
+    host:
+      bytes 10, 0, 0, 7, 1, 187
+    end
+    """
+  stdout = """
+    # run 1, "/bin/t", exited with 0
+    # 3 rules, with a folder for 3 or more files. 0 failed calls earned nothing.
+
+    call exit                                 # 1 call in 1 run
+      # run 1: [1 /bin/t] exit(0) = 0
+
+    connect 10.0.0.7:443                      # 2 calls in 1 run
+      # run 1: [1 /bin/t] connect(10.0.0.7:443) = 3
+
+    write console                             # 1 call in 1 run
+      # run 1: [1 /bin/t] write(1<console>, "newer", 5) = 5
+
+    """
+  with_tool(() => {
+    write_file("update", `server 10.0.0.7:443 "newer"`)
+    expect learn_on(tools, "-m update /bin/t") == CommandResult { stdout }
+  })
+}
 
 test "bad input exits with 2, and says where it is" with scenarios {
   with_tool(() => {

@@ -98,6 +98,102 @@ test "a private path holds back an output folder" with scenarios {
   })
 }
 
+test "with / as the output folder, the tool and a page that's read still hold their folders back"
+    with scenarios {
+  tools = """
+    file /bin/a "x"
+    file /bin/b "x"
+    file /out/a "x"
+    file /out/b "x"
+    file /www/a "x"
+    file /www/b "x"
+    file /out/page "x"
+    file /www/page "x"
+    program /bin/t
+      sys open, "/bin/a", WRITE
+      sys open, "/bin/b", WRITE
+      sys open, "/out/a", WRITE
+      sys open, "/out/b", WRITE
+      sys open, "/www/a", WRITE
+      sys open, "/www/b", WRITE
+      sys open, "/out/page", READ
+      sys stat, "/www/page"
+      sys exit, 0
+    end
+    """
+  stdout = """
+    # run 1, "/bin/t", exited with 0
+    # 8 rules, with a folder for 2 or more files. 0 failed calls earned nothing.
+
+    call exit                                 # 1 call in 1 run
+      # run 1: [1 /bin/t] exit(0) = 0
+
+    stat /www/page                            # 1 call in 1 run
+      # run 1: [1 /bin/t] stat(/www/page) = 1
+
+    read /out/page                            # 1 call in 1 run
+      # run 1: [1 /bin/t] open(/out/page, READ) = 9
+
+    write /bin/a                              # 1 call in 1 run
+      # run 1: [1 /bin/t] open(/bin/a, WRITE) = 3
+    write /bin/b                              # 1 call in 1 run
+      # run 1: [1 /bin/t] open(/bin/b, WRITE) = 4
+    write /out/a                              # 1 call in 1 run
+      # run 1: [1 /bin/t] open(/out/a, WRITE) = 5
+    write /out/b                              # 1 call in 1 run
+      # run 1: [1 /bin/t] open(/out/b, WRITE) = 6
+    write /www/*                              # 2 calls in 1 run
+      # run 1: [1 /bin/t] open(/www/a, WRITE) = 7
+      # 2 names used: a, b
+
+    """
+  with_tool(() => {
+    expect learn_on(tools, "--widen-at 2 --output / /bin/t") == CommandResult { stdout }
+  })
+}
+
+test "a private path holds back an output folder's tree, but not the tree beside it"
+    with scenarios {
+  tools = """
+    file /out/en/a/x "x"
+    file /out/en/b/x "x"
+    file /out/fr/a "x"
+    file /out/fr/b "x"
+    file /out/en/a/old "x"
+    program /bin/t
+      sys stat, "/out/en/a/old"
+      sys open, "/out/en/a/x", WRITE
+      sys open, "/out/en/b/x", WRITE
+      sys open, "/out/fr/a", WRITE
+      sys open, "/out/fr/b", WRITE
+      sys exit, 0
+    end
+    """
+  stdout = """
+    # run 1, "/bin/t", exited with 0
+    # 5 rules, with a folder for 2 or more files and a tree for 2 or more subfolders. 0 failed calls earned nothing.
+
+    call exit                                 # 1 call in 1 run
+      # run 1: [1 /bin/t] exit(0) = 0
+
+    stat /out/en/a/old                        # 1 call in 1 run
+      # run 1: [1 /bin/t] stat(/out/en/a/old) = 1
+
+    write /out/en/**                          # 2 calls in 1 run
+      # run 1: [1 /bin/t] open(/out/en/a/x, WRITE) = 3
+      # 2 subfolders used: a, b
+    write /out/fr/a                           # 1 call in 1 run
+      # run 1: [1 /bin/t] open(/out/fr/a, WRITE) = 5
+    write /out/fr/b                           # 1 call in 1 run
+      # run 1: [1 /bin/t] open(/out/fr/b, WRITE) = 6
+
+    """
+  with_tool(() => {
+    expect learn_on(tools, "--widen-at 2 --tree-at 2 --output /out --private /out/fr/key /bin/t")
+      == CommandResult { stdout }
+  })
+}
+
 test "an output folder takes enough files for each kind of change" with scenarios {
   tools = """
     file "/out/a" "x"

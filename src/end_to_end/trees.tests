@@ -128,6 +128,60 @@ test "a tree for changes stays clear of inputs, and programs never earn one" wit
   })
 }
 
+test "a tree isn't held back by a folder whose name begins like its own, and sorts after it"
+    with scenarios {
+  tools = """
+    file /d/p/x "x"
+    file /d/q/x "x"
+    file /d-old/p/x "x"
+    file /d-old/q/x "x"
+    file /d.txt "x"
+    file /d-old/q/src "x"
+    program /bin/t
+      sys chdir, "/d/q"
+      sys chdir, "../p"
+      sys chdir, ".."
+      sys open, "/d/p/x", WRITE
+      sys open, "/d/q/x", WRITE
+      sys open, "/d-old/p/x", WRITE
+      sys open, "/d-old/q/x", WRITE
+      sys open, "/d.txt", WRITE
+      sys open, "/d-old/q/src", READ
+      sys exit, 0
+    end
+    """
+  stdout = """
+    # run 1, "/bin/t", exited with 0
+    # 8 rules, with a folder for 2 or more files and a tree for 2 or more subfolders. 0 failed calls earned nothing.
+
+    call exit                                 # 1 call in 1 run
+      # run 1: [1 /bin/t] exit(0) = 0
+
+    chdir /d                                  # 1 call in 1 run
+      # run 1: [1 /bin/t] chdir(/d) = 0
+    chdir /d/**                               # 2 calls in 1 run
+      # run 1: [1 /bin/t] chdir(/d/q) = 0
+      # 2 subfolders used: q, p
+
+    read /d-old/q/src                         # 1 call in 1 run
+      # run 1: [1 /bin/t] open(/d-old/q/src, READ) = 8
+
+    write /d-old/p/x                          # 1 call in 1 run
+      # run 1: [1 /bin/t] open(/d-old/p/x, WRITE) = 5
+    write /d-old/q/x                          # 1 call in 1 run
+      # run 1: [1 /bin/t] open(/d-old/q/x, WRITE) = 6
+    write /d.txt                              # 1 call in 1 run
+      # run 1: [1 /bin/t] open(/d.txt, WRITE) = 7
+    write /d/**                               # 2 calls in 1 run
+      # run 1: [1 /bin/t] open(/d/p/x, WRITE) = 3
+      # 2 subfolders used: p, q
+
+    """
+  with_tool(() => {
+    expect learn_on(tools, "--widen-at 2 --tree-at 2 /bin/t") == CommandResult { stdout }
+  })
+}
+
 test "a tree takes enough subfolders and enough files, however one file moves" with scenarios {
   tools = """
     folder /d/b

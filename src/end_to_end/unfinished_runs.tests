@@ -131,6 +131,40 @@ test "a run can't hide its refusals by never finishing" with scenarios {
   })
 }
 
+test "check reports the refusals of a deadlocked run, but not its crashes, and tries no later run"
+    with scenarios {
+  tools = """
+    file /key "x"
+    program /bin/q
+      sys exit, 0
+    end
+    program /bin/t
+      sys open, "/key", READ
+      sys fork
+      jeq r0, 0, 40000
+      sys wait, r0
+      sys pipe, 4096
+      sys read, 4, 4096, 1
+      sys exit, 0
+    end
+    """
+  stdout = """
+    # run 1, "/bin/q", exited with 0
+    # 1 of 5 calls would have been refused.
+
+    refused: read /key                        # 1 call in 1 run
+      # run 2: [1 /bin/t] open(/key, READ) = 3
+
+    """
+  stderr = "sysrec: run 2, \"/bin/t\", can't finish, since every process is waiting\n"
+  with_tool(() => {
+    write_file("tools", tools)
+    write_file("policy", "call exit\ncall pipe\ncall fork\ncall wait\n")
+    expect sysrec("check -p policy -m tools /bin/q /bin/t /bin/q")
+      == CommandResult { exit_code: 3, stdout, stderr }
+  })
+}
+
 test "a run that can't start doesn't hide an earlier one's refusals" with scenarios {
   with_tool(() => {
     write_file("policy", sysrec("learn {training}").stdout)
