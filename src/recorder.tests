@@ -170,7 +170,7 @@ test "an input at any depth stops a tree, for just the changes that weren't made
   expect wildcards(input + changes + `sys open, "d/a/g", WRITE`) == ["write /d/**"]
 }
 
-test "so does the program that a run starts with" {
+test "the program that a run starts with stops a tree for changes" {
   source = for_three_names(`sys mkdir, "bin/?"; sys open, "bin/?/log", WRITE|CREATE`)
   expect wildcards(source) == ["mkdir /bin/**"]
 }
@@ -414,6 +414,8 @@ test "runs earn just the rules that a plain model gives, in either order" (runs:
   check_rules(runs)
 }
 
-test "so do runs that save over the same few files" (runs: SavingRuns) {
+test "runs that save over the same few files earn just the rules that a plain model gives" (
+  runs: SavingRuns,
+) {
   check_rules(runs.map(saves => saves.flat_map(save => save.steps())))
 }

@@ -17,7 +17,10 @@ test "the tree agrees with the list of rules" (chosen: List<(Sample, policy.Scop
   }
 }
 
-test "it agrees on any bytes, just before and after each rule's end" (rules: List<Rule>, next: u8) {
+test "the tree agrees with the rules on any bytes, just before and after each rule's end" (
+  rules: List<Rule>,
+  next: u8,
+) {
   tree = compile(rules)
   for rule in rules {
     longer = rule.target + [next]
