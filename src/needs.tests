@@ -1,18 +1,9 @@
-import ./kernel { Limits }
-import ./programs { machine_with, main_command }
+import ./programs { each_call, machine_with }
 
 // What the program's last call needs.
 fn needed(source: Str) -> Text {
   var last = List<Need>()
-  _ = tracer.run(
-    machine_with(source, `server 1.2.3.4:5 ""`),
-    main_command(),
-    Limits { max_steps: 1000 },
-    traced => {
-      if traced is :call(call) { last = of(call) }
-    },
-  )
-
+  _ = each_call(machine_with(source, `server 1.2.3.4:5 ""`), call => { last = of(call) })
   last.map(need => "{need.access} {need.target.utf8_lossy()}").join(", ")
 }
 

@@ -1,6 +1,7 @@
-// Builds a machine around a short program, for tests that run one.
-import ./kernel { Command }
+// Builds a machine around a short program, and runs it.
+import ./kernel { Command, Limits }
 import ./machine { Machine }
+import ./tracer { TracedCall }
 
 // The program is /bin/main, since in / it would stop changes from widening there. A semicolon
 // separates lines, both in it and in `more`.
@@ -13,3 +14,10 @@ pub fn machine_with(source: Str, more: Str = "") -> Machine {
 }
 
 pub fn main_command() -> Command { Command.parse("/bin/main") }
+
+// Runs /bin/main, and returns its exit code. The limit fails a test that would otherwise hang.
+pub fn each_call(machine: Machine, visit: fn(TracedCall)) -> u8 {
+  tracer.run(machine, main_command(), Limits { max_steps: 1_000_000 }, traced => {
+    if traced is :call(call) { visit(call) }
+  })
+}

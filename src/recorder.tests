@@ -1,6 +1,5 @@
-import ./kernel { Limits }
 import ./named_paths { NamedPath }
-import ./programs { machine_with, main_command }
+import ./programs { each_call, machine_with, main_command }
 import ./samples { widen_at }
 import ./trainings { File, all_files }
 
@@ -10,14 +9,7 @@ fn learned(source: Str) -> Text { recorded([source]).policy(widen_at(3)) }
 fn recorded(sources: [Text], files: Str = "") -> Recorder {
   var recorder = Recorder([main_command()])
   for index, source in sources {
-    _ = tracer.run(
-      machine_with(source, files),
-      main_command(),
-      Limits { max_steps: 10_000 },
-      traced => {
-        if traced is :call(call) { recorder.record(index + 1, call) }
-      },
-    )
+    _ = each_call(machine_with(source, files), call => recorder.record(index + 1, call))
   }
 
   recorder

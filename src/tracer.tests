@@ -1,4 +1,4 @@
-import ./programs { machine_with, main_command }
+import ./programs { each_call, machine_with }
 
 type File = x | y | z
 type SmallHandle = Int where 2 <= it <= 6
@@ -59,8 +59,8 @@ fn machine_for_source(source: Str) -> Machine {
 
 // Each file is full of its own letter, so the byte that a read returns shows where it really went.
 fn check_handles(steps: [Step]) {
-  exit_code = run(machine_for(steps, :reading), main_command(), Limits {}, traced => {
-    if traced is :call(call) and call.request is :read(_, buffer) {
+  exit_code = each_call(machine_for(steps, :reading), call => {
+    if call.request is :read(_, buffer) {
       letter = call.memory[buffer.start]
       expected: Object? = match call.outcome {
         :error(_) => none
@@ -84,8 +84,7 @@ test "a read is charged to what it really read" (steps: Steps) {
 // the process that made each write.
 fn check_writes(machine: Machine) -> List<Pid> {
   var charged = Map<List<u8>, Int>(), writers = List<Pid>()
-  exit_code = run(machine, main_command(), Limits {}, traced => {
-    :call(call) = traced else return
+  exit_code = each_call(machine, call => {
     :ok(value) = call.outcome else return
     if call.request is :stat(path) { expect value == file_size + (charged.get(path) else 0) }
     if call.request is :write(_, _) {
@@ -133,8 +132,8 @@ test "an exec that fails closes no handle" { check_handles([:open(:x, true), :fa
 test "a pipe's handles are read from memory, and remember who made them" {
   var origins = List<Origin?>()
   source = "sys close, 0; sys pipe, buffer; sys fork; sys dup, 3; sys close, r0; sys close, 0"
-  _ = run(machine_with(source), main_command(), Limits {}, traced => {
-    if traced is :call(call) and call.pid == 2 { origins.push(copy call.origin) }
+  _ = each_call(machine_with(source), call => {
+    if call.pid == 2 { origins.push(copy call.origin) }
   })
 
   writer = Origin { object: :pipe, pid: 1, handle: 3 }
