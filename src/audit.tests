@@ -115,7 +115,7 @@ fn check_own_policy(source: Str, widening: Widening) {
   expect audited(policy_file, source).passed()
 
   // It has nothing to spare, either.
-  rules = policy_text.parse(policy_file).map(rule => policy_text.rule_text(rule))
+  rules = policy_text.rules_in(policy_file)
   for dropped in rules {
     expect not audited(rules.filter(rule => rule != dropped).join("\n"), source).passed()
   }

@@ -1,5 +1,12 @@
 import ./samples { all_below, exact, folder }
 
+// Reads a policy back, and returns each rule as it's written.
+pub fn rules_in(policy_file: Str) -> List<Text> { parse(policy_file).map(rule => rule_text(rule)) }
+
+pub fn wildcards_in(policy_file: Str) -> List<Text> {
+  rules_in(policy_file).filter(rule => rule.ends_with("*"))
+}
+
 test "a policy has rules, comments and blank lines" {
   text = "# Draft\nread /src/*  # 3 files\n\n  write pipe\r\ncall fork\nconnect 1.2.3.4:5\nlist /"
   expect parse(text) == [

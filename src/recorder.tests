@@ -1,4 +1,5 @@
 import ./named_paths { NamedPath }
+import ./policy_text { rules_in, wildcards_in }
 import ./programs { each_call, machine_with, main_command }
 import ./samples { widen_at }
 import ./trainings { File, all_files }
@@ -15,9 +16,7 @@ fn recorded(sources: [Text], files: Str = "") -> Recorder {
   recorder
 }
 
-fn learned_rules(source: Str) -> List<Text> {
-  policy_text.parse(learned(source)).map(rule => policy_text.rule_text(rule))
-}
+fn learned_rules(source: Str) -> List<Text> { rules_in(learned(source)) }
 
 test "one file doesn't widen its folder, however it's spelled" {
   source = `sys stat, "a"; sys stat, "./a"; sys stat, "//a"; sys stat, "/x/../a"`
@@ -112,14 +111,9 @@ test "a folder's evidence names its first few files" {
   expect learned(source).contains("  # 8 names used: a, b, c, d, e, f and 2 more\n")
 }
 
-// The wildcards that one run earns with --tree-at 3, on a machine with a file in each of /d's three
-// subfolders.
-fn wildcards(source: Str) -> List<Text> {
-  policy_text.parse(tree_policy(source))
-    .filter(rule => rule.scope is not :exact)
-    .map(rule => policy_text.rule_text(rule))
-}
+fn wildcards(source: Str) -> List<Text> { wildcards_in(tree_policy(source)) }
 
+// What one run earns with --tree-at 3, on a machine with a file in each of /d's subfolders.
 fn tree_policy(source: Str) -> Text {
   files = `file /d/a/f ""; file /d/b/f ""; file /d/c/f ""; file /d/a/g ""; file "/d/* x/f" ""`
   recorded([source], files).policy(Widening { folder_at: 3, tree_at: 3 })
@@ -150,8 +144,7 @@ test "using a subfolder itself counts only for the calls that take folders" {
 
 test "a tree's own folder keeps its exact rule" {
   source = `sys chdir, "/d"; sys chdir, "/";` + for_three_names(`sys chdir, "/d/?"`)
-  expect policy_text.parse(tree_policy(source)).map(rule => policy_text.rule_text(rule))
-    == ["chdir /", "chdir /d", "chdir /d/**"]
+  expect rules_in(tree_policy(source)) == ["chdir /", "chdir /d", "chdir /d/**"]
 }
 
 test "an input at any depth stops a tree, for just the changes that weren't made to it" {
@@ -188,9 +181,7 @@ fn with_output(path: Str, tree_at: draft.Threshold? = none) -> Widening {
 fn output_wildcards(source: Str) -> List<Text> {
   pages = for_three_names(`sys open, "out/?", WRITE|CREATE; sys unlink, "out/?"`)
   recorder = recorded([pages, source], "program /out/old; sys exit, 0; end")
-  policy_text.parse(recorder.policy(with_output("/out")))
-    .filter(rule => rule.scope is not :exact)
-    .map(rule => policy_text.rule_text(rule))
+  wildcards_in(recorder.policy(with_output("/out")))
 }
 
 test "a file that was only read or run holds back even an output folder" {
