@@ -2,24 +2,13 @@
 # Learns and checks a run that uses 200,000 files. Work that grew with the square of the number of
 # files or rules wouldn't finish.
 set -eu
+. "$(dirname "$0")/helpers.sh"
 
-cat > machine <<'END'
+cat > machine <<END
 folder /cache
 program /many             # makes /NNNNNN/out and /cache/NNNNNN for each of 100,000 numbers
 next:
-  set r3, r2
-  set r4, 6
-digit:
-  set r5, r3
-  rem r5, 10
-  add r5, 0x30
-  storeb r5, r4+folder
-  storeb r5, r4+output
-  storeb r5, r4+cached+6
-  div r3, 10
-  sub r4, 1
-  jne r4, 0, digit
-
+$(write_six_digits folder+1 output+1 cached+7)
   sys mkdir, folder
   sys open, output, WRITE|CREATE
   sys close, r0

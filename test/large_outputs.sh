@@ -2,23 +2,13 @@
 # Learns from 30,000 output folders, each with a page that's left alone. Work that grew with the
 # square of their number would take minutes.
 set -eu
+. "$(dirname "$0")/helpers.sh"
 
 awk 'BEGIN { for (n = 0; n < 30000; n++) printf "file /out/%06d/old \"\"\n", n }' > machine
-cat >> machine <<'END'
+cat >> machine <<END
 program /bin/many         # stats /out/NNNNNN/old and makes /out/NNNNNN/new, for each number
 next:
-  set r3, r2
-  set r4, 6
-digit:
-  set r5, r3
-  rem r5, 10
-  add r5, 0x30
-  storeb r5, r4+old+4
-  storeb r5, r4+new+4
-  div r3, 10
-  sub r4, 1
-  jne r4, 0, digit
-
+$(write_six_digits old+5 new+5)
   sys stat, old
   sys open, new, READ|WRITE|CREATE
   sys close, r0

@@ -2,6 +2,7 @@
 # Learns trees from 100,000 subfolders, and from paths of the greatest length. Work that grew with
 # the square of the number of subfolders, or of a path's depth, would take minutes.
 set -eu
+. "$(dirname "$0")/helpers.sh"
 
 # The program makes FOLDER/NNNNNN/out for each of COUNT numbers.
 write_machine() {
@@ -9,18 +10,7 @@ write_machine() {
 folder $1
 program /many
 next:
-  set r3, r2
-  set r4, 6
-digit:
-  set r5, r3
-  rem r5, 10
-  add r5, 0x30
-  storeb r5, r4+folder+${#1}
-  storeb r5, r4+output+${#1}
-  div r3, 10
-  sub r4, 1
-  jne r4, 0, digit
-
+$(write_six_digits folder+${#1}+1 output+${#1}+1)
   sys mkdir, folder
   sys open, output, WRITE|CREATE
   sys close, r0

@@ -1,6 +1,7 @@
 #!/bin/sh
 # Takes the built command, $PROGRAM, through the README's example of an output folder.
 set -eu
+. "$(dirname "$0")/helpers.sh"
 examples=$(dirname "$0")/../examples
 
 with_docs() {
@@ -8,8 +9,6 @@ with_docs() {
   shift
   "$PROGRAM" "$command" -m "$examples/docs.machine" "$@" /bin/doc
 }
-
-without_comments() { sed 's/ *#.*//; /^$/d' "$1"; }
 
 with_docs learn > policy
 exit_code=0

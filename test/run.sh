@@ -1,6 +1,7 @@
 #!/bin/sh
 # Takes the built command, $PROGRAM, through the README's example.
 set -eu
+. "$(dirname "$0")/helpers.sh"
 examples=$(dirname "$0")/../examples
 
 on_desktop() {
@@ -8,8 +9,6 @@ on_desktop() {
   shift
   "$PROGRAM" "$command" -m "$examples/desktop.machine" "$@"
 }
-
-without_comments() { sed 's/ *#.*//; /^$/d' "$1"; }
 
 on_desktop trace "/bin/make /work/lib" > trace
 grep -qF '[3 /bin/cc] write(1</work/lib/out, from 1:4>' trace

@@ -1,6 +1,7 @@
 #!/bin/sh
 # Takes the built command, $PROGRAM, through the README's example of trees and private paths.
 set -eu
+. "$(dirname "$0")/helpers.sh"
 examples=$(dirname "$0")/../examples
 
 with_packages() {
@@ -8,8 +9,6 @@ with_packages() {
   shift
   "$PROGRAM" "$command" -m "$examples/packages.machine" "$@"
 }
-
-without_comments() { sed 's/ *#.*//; /^$/d' "$1"; }
 
 with_packages learn /bin/bundle > policy
 grep -qF 'read /deps/zip/manifest ' policy
