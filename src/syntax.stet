@@ -1,4 +1,5 @@
-// What the text formats share: one statement on each line, comments after #, and quoted strings.
+// What machine files and their programs share: one statement on each line, comments after #, and
+// quoted strings. Policies use only `SyntaxError`, and have their own rule for # in policy_text.
 import scan { Scanner }
 
 pub data SyntaxError { line: Int, message: Text }

@@ -56,7 +56,8 @@ pub fn is_only_read_or_run(plans: [Plan], file: File) -> Bool {
     and not is_used(plans, :delete, file)
 }
 
-pub fn is_read_or_run(plans: [Plan], file: File) -> Bool {
+// Whether it was read, run or passed to `stat`.
+pub fn is_input(plans: [Plan], file: File) -> Bool {
   plans.any(plan => plan.program == file)
     or [Use.exec, :stat, :read].any(use => is_used(plans, use, file))
 }

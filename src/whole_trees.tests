@@ -93,7 +93,7 @@ fn Training.drafted(self, access: Access) -> Set<Rule> {
   Set.of(rules.filter(rule => rule.access == access))
 }
 
-// From here on is a plain model of the ticket, on lists of names.
+// From here on is a plain model of which wide rules are earned, on lists of names.
 fn is_inside(place: [Name], folder: [Name], scope: policy.Scope) -> Bool {
   place.starts_with(folder)
     and (place.size == folder.size + 1 or (scope is :tree and place.size > folder.size))

@@ -5,7 +5,7 @@ import ../main { learn_on, sysrec, with_tool }
 import ../policy
 import ../policy_text
 import ../samples { need }
-import ../trainings { Plans, Use, all_files, is_read_or_run, is_used }
+import ../trainings { Plans, Use, all_files, is_input, is_used }
 
 // A machine whose build tool opens three logs in `folder`, and then runs `last_line`.
 fn build_tool(folder: Str, flags: Str, last_line: Str = "") -> Text {
@@ -189,14 +189,14 @@ test "what was read or run can be changed only as it was in training" (plans: Pl
     for file in all_files() {
       for use in Use.all {
         is_allowed = policy.allows(rules, need(use.access, file.path()))
-        if use.is_change and is_read_or_run(plans, file) {
+        if use.is_change and is_input(plans, file) {
           expect is_allowed == is_used(plans, use, file)
         }
 
         // Nothing else stops a folder from widening, and only calls count toward it.
         neighbors = all_files().filter(other => other.folder == file.folder)
         has_unchanged_input =
-          neighbors.any(other => is_read_or_run(plans, other) and not is_used(plans, use, other))
+          neighbors.any(other => is_input(plans, other) and not is_used(plans, use, other))
         widens = use != :exec
           and neighbors.count(other => is_used(plans, use, other)) >= 2
           and not (use.is_change and has_unchanged_input)
