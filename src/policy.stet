@@ -32,6 +32,13 @@ pub data Rule { access: Access, target: List<u8>, scope: Scope }
 
 pub fn Need.exact_rule(self) -> Rule { Rule { access: @access, target: @target, scope: :exact } }
 
+// A policy's order is by kind of access, and then by target. That puts all that's below a folder
+// together, straight after the folder's own rules, which the binary searches rely on.
+fn sort_key(access: Access, target: [u8]) -> (Int, [u8]) { (Int(access), target) }
+
+pub fn Rule.sort_key(self) -> (Int, [u8]) { sort_key(@access, @target) }
+pub fn Need.sort_key(self) -> (Int, [u8]) { sort_key(@access, @target) }
+
 pub fn Rule.covers(self, need: Need) -> Bool {
   // The other claims all rest on this. A rule covers one kind of access, and either its own target,
   // one more name after its folder, or for a tree anything more after its folder.

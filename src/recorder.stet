@@ -113,7 +113,7 @@ fn Recorder.rules(self, widening: Widening) -> List<(Rule, List<Need>)> {
   claim @justifies(result.map(((rule, _)) => rule), widening)
 
   var rules = draft.draft(Set.of(@observed.keys()), @started, @renames, widening).into_list()
-  rules.sort_by(((rule, _)) => (Int(rule.access), rule.target[..]))
+  rules.sort_by(((rule, _)) => rule.sort_key())
   proof draft_is_justified(self, widening, rules.map(((rule, _)) => rule))
   rules
 }

@@ -46,7 +46,7 @@ type Pending { start: Size, end: Size, depth: Size }
 pub fn compile(rules: [Rule]) -> Tree {
   claim result.rules == rules
 
-  sorted = rules.sorted_by(rule => (Int(rule.access), rule.target[..]))
+  sorted = rules.sorted_by(rule => rule.sort_key())
   var builder = Builder {}
   for access in Access.all {
     invariant builder.is_waiting_for(builder.queue.items(), sorted)

@@ -26,15 +26,13 @@ pub fn earned(
     tree_at,
     widening,
     renames,
-    too_wide: too_wide.keys().sorted_by(rule => (Int(rule.access), rule.target[..])),
-    too_wide_for_outputs: too_wide_for_outputs.keys()
-      .sorted_by(rule => (Int(rule.access), rule.target[..])),
+    too_wide: too_wide.keys().sorted_by(rule => rule.sort_key()),
+    too_wide_for_outputs: too_wide_for_outputs.keys().sorted_by(rule => rule.sort_key()),
   }
 
   // Sorting brings together all that's below each folder.
-  counted = observed.keys()
-    .filter(need => can_count(need, renames))
-    .sorted_by(need => (Int(need.access), need.target[..]))
+  counted =
+    observed.keys().filter(need => can_count(need, renames)).sorted_by(need => need.sort_key())
 
   var trees = List<Rule>()
   for alike in counted.chunks_by(need => need.access) {
@@ -107,9 +105,7 @@ fn takes_in_any(tree: Rule, rules: [Rule]) -> Bool {
   proved require policy.is_in_order(rules)
   claim result == any rule in rules { is_inside(rule, tree) }
 
-  at = rules.partition_point(
-    rule => (Int(rule.access), rule.target[..]) < (Int(tree.access), tree.target[..])
-  )
+  at = rules.partition_point(rule => rule.sort_key() < tree.sort_key())
   rules.get(at) is some(rule)
     and rule.access == tree.access
     and rule.target.starts_with(tree.target)
@@ -149,9 +145,7 @@ pub fn covering(trees: [Rule], need: Need) -> read Rule? {
   claim if result is some(tree) { trees.has(tree) and tree.covers(need) }
 
   // None is inside another, so only the last that sorts before the need can cover it.
-  after = trees.partition_point(
-    tree => (Int(tree.access), tree.target[..]) < (Int(need.access), need.target[..])
-  )
+  after = trees.partition_point(tree => tree.sort_key() < need.sort_key())
   tree = try trees.get(after - 1)
   if tree.covers(need) { tree } else { none }
 }
