@@ -15,7 +15,7 @@ import ./policy_text
 import ./recorder { Recorder }
 import ./syntax { SyntaxError }
 import ./trace_text
-import ./tracer { Traced }
+import ./tracer { Traced, TracedCall }
 import ./tree
 
 // Traces programs on a simulated machine, and drafts an allowlist of what they needed.
@@ -99,10 +99,17 @@ fn perform(action: Action) -> u8 {
 }
 
 fn print_trace(runs: Runs) {
-  var trace = LiveTrace()
+  // It succeeds only if every run has finished.
+  claim if succeeds {
+    tracer.run never failed and tracer.run.calls.size == runs.commands.size
+  }
 
-  // Each crash has a line of its own.
-  trace_runs(runs, sums_up_crashes: false, (_, traced) => trace.show(traced))
+  var trace = LiveTrace()
+  machine = runs.machine()
+  for index, line in runs.lines() {
+    run_to_end(machine, runs.limits(), index + 1, line, traced => trace.show(traced))
+    _ = Stdout.flush()  // The next run may hang.
+  }
 }
 
 fn learn(runs: Runs, widening: Widening) {
@@ -113,10 +120,10 @@ fn learn(runs: Runs, widening: Widening) {
   }
 
   // If a run doesn't finish, there's no policy.
-  claim before Recorder.policy(_, _) { trace_runs returned _ }
+  claim before Recorder.policy(_, _) { visit_calls returned _ }
 
   var recorder = Recorder(runs.lines().map(line => Command.parse(line)))
-  trace_runs(runs, (run, traced) => if traced is :call(call) { recorder.record(run, call) })
+  visit_calls(runs, (run, call) => recorder.record(run, call))
   Console.print(recorder.policy(widening).trim_suffix("\n"))
 }
 
@@ -129,7 +136,7 @@ fn check(rules: [Rule], runs: Runs) -> u8 {
   }
 
   // If a run doesn't finish, there's no verdict.
-  claim if succeeds { trace_runs returned _ }
+  claim if succeeds { visit_calls returned _ }
 
   // However the runs end, the report is printed unless nothing was refused.
   claim after Audit.check(_, _, _) returned _ {
@@ -138,9 +145,7 @@ fn check(rules: [Rule], runs: Runs) -> u8 {
   }
 
   var audit = Audit(rules)
-  trace_runs(runs, (run, traced) => if traced is :call(call) {
-    audit.check(run, call)
-  }) catch failure {
+  visit_calls(runs, (run, call) => audit.check(run, call)) catch failure {
     // Without a refusal, a report on part of the calls would read like a pass.
     if not audit.passed() { Console.print(audit.report().trim_end()) }
     fail failure
@@ -150,39 +155,46 @@ fn check(rules: [Rule], runs: Runs) -> u8 {
   if audit.passed() { 0 } else { 1 }
 }
 
-// Passes `visit` each call with its run's number, and prints comments on how each run ended.
-fn trace_runs(runs: Runs, sums_up_crashes: Bool = true, visit: fn(Int, Traced)) {
+// Passes `visit` each call with its run's number, and prints comments on how each run ended and on
+// its crashes.
+fn visit_calls(runs: Runs, visit: fn(Int, TracedCall)) {
   // It succeeds only if every run has finished.
   claim if succeeds {
     tracer.run never failed and tracer.run.calls.size == runs.commands.size
   }
 
-  var machine = Machine {}
-  for file in runs.machines { parse_file(file, text => machine.load(text)) }
-
+  machine = runs.machine()
   for index, line in runs.lines() {
-    title = "run {index + 1}, {trace_text.quote(line)},"
+    run = index + 1
     var crashes = Crashes()
-    exit_code = tracer.run(
-      machine,
-      Command.parse(line),
-      Limits { max_steps: runs.max_steps, max_disk: runs.max_disk },
-      traced => {
-        if traced is :crash(crash) { crashes.add(crash) }
-        visit(index + 1, traced)
-      },
-    ) catch why {
-      fail Failure.unfinished_run("{title} {explain(why)}")
-    }
+    run_to_end(machine, runs.limits(), run, line, traced => match traced {
+      :call(call) => visit(run, call)
+      :crash(crash) => crashes.add(crash)
+      :still_running => {}
+    })
 
-    Console.print("# {title} exited with {exit_code}")
-    if sums_up_crashes and crashes.summary() is some(summary) {
-      Console.print("# run {index + 1} had {summary}")
-    }
-
+    if crashes.summary() is some(summary) { Console.print("# run {run} had {summary}") }
     _ = Stdout.flush()  // The next run may hang.
   }
 }
+
+// Makes one run, and prints a comment with its exit code.
+fn run_to_end(machine: Machine, limits: Limits, run: Int, line: [u8], visit: fn(Traced)) {
+  title = "run {run}, {trace_text.quote(line)},"
+  exit_code = tracer.run(machine, Command.parse(line), limits, visit) catch why {
+    fail Failure.unfinished_run("{title} {explain(why)}")
+  }
+
+  Console.print("# {title} exited with {exit_code}")
+}
+
+fn Runs.machine(self) -> Machine {
+  var machine = Machine {}
+  for file in @machines { parse_file(file, text => machine.load(text)) }
+  machine
+}
+
+fn Runs.limits(self) -> Limits { Limits { max_steps: @max_steps, max_disk: @max_disk } }
 
 // The commands as they were typed, since a name on the machine needn't be UTF-8.
 fn Runs.lines(self) -> List<List<u8>> { @commands.map(line => system.raw_name_bytes(line)) }
