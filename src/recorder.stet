@@ -13,9 +13,9 @@ import ./whole_trees
 
 const names_to_show = 6
 
-// A successful call had this need, and its file was the one that began at the path `file`.
+// A successful call had this need, and its file was the one that began at `first_path`.
 // `counts` is whether that's a reason to allow the same in the rest of the folder.
-data Use { need: Need, file: List<u8>, counts: Bool }
+data Use { need: Need, first_path: List<u8>, counts: Bool }
 
 pub type Recorder {
   started: List<List<u8>>,  // The path of each run's first program.
@@ -34,7 +34,7 @@ spec fn sums_up(history: [Use], observed: Map<Need, Evidence>, renames: Renames)
     and (every need, _ in renames.files_used { observed.has(need) })
     and every use: Use {
       if use.counts {
-        history.has(use) == (observed.has(use.need) and renames.is_behind(use.file, use.need))
+        history.has(use) == (observed.has(use.need) and renames.is_behind(use.first_path, use.need))
       }
     }
 }
@@ -72,8 +72,8 @@ pub fn Recorder.record(edit self, run: Int, call: TracedCall) {
     if need.access is :read and call.request is :rename(_, _) {
       // Moving a file earns reading it, but adds no file toward reading its folder.
       if not @observed.has(need) { @renames.files_used[need] = Set() }
-    } else if call.renamed_from is not none or not @renames.files_used.is_empty() {
-      note_file(edit @renames, need, call.renamed_from, @observed)
+    } else if call.first_path is not none or not @renames.files_used.is_empty() {
+      note_file(edit @renames, need, call.first_path, @observed)
     }
 
     @observed.get_or_insert_by(need, () => Evidence()).add(run, call)
@@ -85,23 +85,18 @@ pub fn Recorder.record(edit self, run: Int, call: TracedCall) {
 spec fn uses_by(call: TracedCall, needed: [Need]) -> List<Use> {
   needed.map(need => Use {
     need,
-    file: call.renamed_from else need.target,
+    first_path: call.first_path else need.target,
     counts: need.access is not :read or call.request is :open(_, _) | :read(_, _),
   })
 }
 
 // Keeps which file a need has come from, before the need itself is kept in `observed`.
-fn note_file(
-  edit renames: Renames,
-  need: Need,
-  renamed_from: [u8]?,
-  observed: Map<Need, Evidence>,
-) {
+fn note_file(edit renames: Renames, need: Need, first_path: [u8]?, observed: Map<Need, Evidence>) {
   if edit renames.files_used.get(need) is some(files) {
-    files.add(renamed_from else need.target)
-  } else if renamed_from is some(first_path) {
+    files.add(first_path else need.target)
+  } else if first_path is some(path) {
     edit files = renames.files_used.get_or_insert(need, Set())
-    files.add(first_path)
+    files.add(path)
 
     // Any earlier call used the file that began at this path.
     if observed.has(need) { files.add(need.target) }
@@ -201,7 +196,7 @@ spec fn has_trees_only_with_enough_uses(rules: [Rule], history: [Use], widening:
 spec fn has_enough_files(rule: Rule, history: [Use], threshold: Int) -> Bool {
   every files: Set<List<u8>> {
     files.size >= threshold or any use in history {
-      use.counts and rule.covers(use.need) and not files.has(use.file)
+      use.counts and rule.covers(use.need) and not files.has(use.first_path)
     }
   }
 }

@@ -13,7 +13,7 @@ pub data Origin {
   object: Object,
   pid: Pid,
   handle: Handle,
-  renamed_from: List<u8>? = none,  // A file's first path, if it was renamed before it was opened.
+  first_path: List<u8>? = none,  // Where its file began, if it was renamed before it was opened.
 }
 
 pub data TracedCall {
@@ -22,7 +22,7 @@ pub data TracedCall {
   request: read Request,
   outcome: Outcome,
   origin: read Origin?,  // It's none unless the call is on a handle that's open.
-  renamed_from: [u8]?,   // Its file's first path, if this or an earlier call renamed it.
+  first_path: [u8]?,     // Where its file began, if this or an earlier call renamed it.
   moves_own_file: Bool,  // Whether it's a rename of a file that this run made or emptied.
   memory: [u8],
 }
@@ -63,14 +63,14 @@ fn Tracer.explain(self, pid: Pid, event: Event, memory: [u8]) -> Traced {
     :call(request, outcome, moves_own_file) => {
       process = @processes[pid]
       origin = process.origin(request)
-      renamed_from = @renamed_from(request, origin)
+      first_path = @first_path_for(request, origin)
       :call(TracedCall {
         pid,
         program: process.program,
         request,
         outcome,
         origin,
-        renamed_from,
+        first_path,
         moves_own_file,
         memory,
       })
@@ -78,16 +78,16 @@ fn Tracer.explain(self, pid: Pid, event: Event, memory: [u8]) -> Traced {
   }
 }
 
-fn Tracer.renamed_from(self, request: Request, origin: read Origin?) -> [u8]? {
+fn Tracer.first_path_for(self, request: Request, origin: read Origin?) -> [u8]? {
   match request {
-    :open(path, _) | :stat(path) | :unlink(path) => @first_path(path)
-    :rename(source, _) => @first_path(source) else source
-    :read(_, _) | :write(_, _) => try (try origin).renamed_from
+    :open(path, _) | :stat(path) | :unlink(path) => @first_path_at(path)
+    :rename(source, _) => @first_path_at(source) else source
+    :read(_, _) | :write(_, _) => try (try origin).first_path
     else => none
   }
 }
 
-fn Tracer.first_path(self, path: [u8]) -> [u8]? {
+fn Tracer.first_path_at(self, path: [u8]) -> [u8]? {
   // Most runs rename nothing, and needn't hash the path.
   if @first_paths.is_empty() { return none }
   try @first_paths.get(path)
@@ -108,7 +108,7 @@ fn Tracer.follow(edit self, pid: Pid, event: Event, memory: [u8]) {
     :crash(_, _) | :call(:exit(_), _, _) => @processes.swap_remove(pid)
     :call(:fork, :ok(child), _) => @processes[child] = copy @processes[pid]
     :call(:open(path, flags), :ok(handle), _) => {
-      origin = Origin { object: :file(path), pid, handle, renamed_from: @first_path(path) }
+      origin = Origin { object: :file(path), pid, handle, first_path: @first_path_at(path) }
       @processes[pid].open(origin, flags.has(:close_on_exec))
     }
     :call(:rename(source, target), _, _) => {

@@ -66,7 +66,9 @@ proof fn counts_are_uses(
   require draft.count_files(covered, renames) >= threshold
   require every need in covered { rule.covers(need) }
   require every need in covered {
-    every file in renames.files_behind(need) { history.has(Use { need, file, counts: true }) }
+    every file in renames.files_behind(need) {
+      history.has(Use { need, first_path: file, counts: true })
+    }
   }
 
   claim has_enough_files(rule, history, threshold)
@@ -76,7 +78,7 @@ proof fn counts_are_uses(
     renames.files_behind(need).is_empty() or any use in history { use.counts and use.need == need }
   } by {
     if renames.files_behind(need).first() is some(file) {
-      prove history.has(Use { need, file, counts: true })
+      prove history.has(Use { need, first_path: file, counts: true })
     }
   }
 }
@@ -93,7 +95,7 @@ proof fn tree_counts_are_uses(
   require whole_trees.has_enough_uses(tree, observed, renames, tree_at, folder_at)
   require every need in observed {
     every file: List<u8> {
-      if renames.is_behind(file, need) { history.has(Use { need, file, counts: true }) }
+      if renames.is_behind(file, need) { history.has(Use { need, first_path: file, counts: true }) }
     }
   }
 
