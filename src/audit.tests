@@ -1,11 +1,11 @@
 import ./calls
-import ./draft { Widening }
 import ./machine { Machine }
 import ./named_paths { NamedPath }
 import ./names
 import ./programs { each_call, machine_with, main_command }
 import ./recorder { Recorder }
 import ./samples { widen_at }
+import ./widening { Widening }
 
 fn machine_for(source: Str) -> Machine {
   machine_with(source, `file /d/a "1"; file /d/b "2"; file /d/* "3"; server 1.2.3.4:5 ""`)

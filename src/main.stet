@@ -5,7 +5,6 @@ import system
 import ./audit { Audit }
 import ./crashes { Crashes }
 import ./disk { Growth }
-import ./draft { Threshold, Widening }
 import ./kernel { Command, Limits, Unfinished }
 import ./live_trace { LiveTrace }
 import ./machine { Machine }
@@ -17,6 +16,7 @@ import ./syntax { SyntaxError }
 import ./trace_text
 import ./tracer { Traced, TracedCall }
 import ./tree
+import ./widening { Threshold, Widening }
 
 // Traces programs on a simulated machine, and drafts an allowlist of what they needed.
 data Options { action: Action }

@@ -1,7 +1,7 @@
 // Collects what the training runs needed, and writes the draft policy with its evidence.
 part proofs/recorder
 
-import ./draft { Renames, Widening }
+import ./draft { Renames }
 import ./evidence { Evidence }
 import ./kernel { Command }
 import ./names
@@ -10,6 +10,7 @@ import ./policy { Need, Rule, is_allowed }
 import ./policy_text { lists }
 import ./tracer { TracedCall }
 import ./whole_trees
+import ./widening { Widening }
 
 const names_to_show = 6
 

@@ -3,6 +3,7 @@ import ./policy_text { rules_in, wildcards_in }
 import ./programs { each_call, machine_with, main_command }
 import ./samples { widen_at }
 import ./trainings { File, all_files }
+import ./widening { Threshold }
 
 fn learned(source: Str) -> Text { recorded([source]).policy(widen_at(3)) }
 
@@ -172,7 +173,7 @@ test "a tree takes as many files as subfolders, even if a folder takes fewer" {
   expect not recorder.policy(Widening { folder_at: 2, tree_at: 3 }).contains("*")
 }
 
-fn with_output(path: Str, tree_at: draft.Threshold? = none) -> Widening {
+fn with_output(path: Str, tree_at: Threshold? = none) -> Widening {
   Widening { folder_at: 3, tree_at, outputs: [NamedPath { path: path.bytes }] }
 }
 

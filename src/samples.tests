@@ -1,6 +1,6 @@
 // Short ways to write needs and rules in tests, and small needs to generate.
-import ./draft { Threshold, Widening }
 import ./policy { Access, Need, Rule }
+import ./widening { Threshold, Widening }
 
 pub fn need(access: Access, target: Str) -> Need { Need { access, target: target.bytes } }
 

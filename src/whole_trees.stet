@@ -1,9 +1,10 @@
 // Finds the folders that have earned a rule for all that's below them.
 part proofs/whole_trees
 
-import ./draft { Renames, Threshold, Widening }
+import ./draft { Renames }
 import ./names
 import ./policy { Need, Rule }
+import ./widening { Threshold, Widening }
 
 // Returns the highest trees that are earned, in a policy's order. `too_wide` has the rules for
 // folders that would allow a new kind of change to an input. An output folder's tree is judged by

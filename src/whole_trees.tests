@@ -39,8 +39,8 @@ data Training {
   created: List<Place>,
   private: List<Place>,
   outputs: List<Place>,
-  folder_at: draft.Threshold,
-  tree_at: draft.Threshold?,
+  folder_at: Threshold,
+  tree_at: Threshold?,
 }
 
 // Most places are below /a, so that they're often close to earning a tree.
