@@ -1,8 +1,6 @@
-import ./samples { Name, Sample, all_samples, exact, folder, need, widen_at }
+import ./samples { Name, Sample, all_samples, exact, folder, need, observations_of, widen_at }
 
-fn rules_for(needs: [Need]) -> List<Rule> {
-  draft(Set.of(needs), [], Renames {}, widen_at(3)).keys()
-}
+fn rules_for(needs: [Need]) -> List<Rule> { draft(observations_of(needs), [], widen_at(3)).keys() }
 
 test "the third file widens a folder" {
   needs = [need(:read, "/src/a"), need(:read, "/src/b"), need(:read, "/src/c")]
@@ -32,7 +30,7 @@ test "programs, folders and files in different subfolders stay listed one by one
 test "a draft allows just what was used, and the rest of a busy folder" (used: List<Sample>) {
   for threshold in 2..=3 {
     rules =
-      draft(Set.of(used.map(sample => sample.need())), [], Renames {}, widen_at(threshold)).keys()
+      draft(observations_of(used.map(sample => sample.need())), [], widen_at(threshold)).keys()
     for asked in all_samples() {
       files_used = Name.all.count(name => used.has(Sample { ..asked, name }))
       has_input = used.any(

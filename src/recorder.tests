@@ -1,4 +1,5 @@
 import ./named_paths { NamedPath }
+import ./observations { counted_files }
 import ./policy_text { rules_in, wildcards_in }
 import ./programs { each_call, machine_with, main_command }
 import ./samples { widen_at }
@@ -91,7 +92,7 @@ test "a policy's heading counts the calls that failed" {
 test "a file's old path is a new file's own, once it has been moved or deleted" {
   leave = each(`sys rename, "b", "c"`, `sys unlink, "b"`)
   source = "sys rename, \"a\", \"b\"; {leave}; sys open, \"b\", WRITE|CREATE; sys stat, \"b\""
-  expect recorded([source]).renames.files_behind(samples.need(:stat, "/b")) == ["/b".bytes]
+  expect counted_files(samples.need(:stat, "/b"), recorded([source]).observed) == ["/b".bytes]
 }
 
 test "a file that's open for writing but only read earns no writing" {
@@ -339,7 +340,7 @@ test "a folder's rule has enough different files behind it, however they move" (
     expected = counted
       .filter(other => other.need() == use.need())
       .map(other => other.first.path().into_bytes())
-    expect Set.of(recorder.renames.files_behind(use.need())) == Set.of(expected)
+    expect Set.of(counted_files(use.need(), recorder.observed)) == Set.of(expected)
   }
 
   for threshold in 2..=3 {

@@ -1,4 +1,5 @@
 // Short ways to write needs and rules in tests, and small needs to generate.
+import ./observations { Observation, Observations }
 import ./policy { Access, Need, Rule }
 import ./widening { Threshold, Widening }
 
@@ -14,6 +15,11 @@ pub fn folder(access: Access, target: Str) -> Rule {
 
 pub fn all_below(access: Access, target: Str) -> Rule {
   Rule { access, target: target.bytes, scope: :tree }
+}
+
+// What's observed if calls have these needs, and no file is renamed.
+pub fn observations_of(needs: [Need]) -> Observations {
+  Map.of(needs, each => (each, Observation { counts_unrenamed_file: true }))
 }
 
 pub fn widen_at(files: Threshold) -> Widening { Widening { folder_at: files } }

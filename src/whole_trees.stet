@@ -1,8 +1,8 @@
 // Finds the folders that have earned a rule for all that's below them.
 part proofs/whole_trees
 
-import ./draft { Renames }
 import ./names
+import ./observations { Observations, count_files, count_paths, counted_files, is_counted }
 import ./policy { Need, Rule }
 import ./widening { Threshold, Widening }
 
@@ -10,30 +10,32 @@ import ./widening { Threshold, Widening }
 // folders that would allow a new kind of change to an input. An output folder's tree is judged by
 // `too_wide_for_outputs` in its place.
 pub fn earned(
-  observed: Set<Need>,
+  observed: Observations,
   too_wide: Set<Rule>,
   too_wide_for_outputs: Set<Rule>,
-  renames: Renames,
   widening: Widening,
 ) -> List<Rule> {
   claim every tree in result {
     is_permitted(tree, too_wide.keys(), too_wide_for_outputs.keys(), widening)
       and widening.tree_at is some(count)
-      and has_enough_uses(tree, observed.keys(), renames, count, widening.folder_at)
+      and has_enough_uses(tree, observed.keys(), observed, count, widening.folder_at)
   }
 
   tree_at = widening.tree_at else return []
   search = Search {
     tree_at,
     widening,
-    renames,
+    observed,
     too_wide: too_wide.keys().sorted_by(rule => rule.sort_key()),
     too_wide_for_outputs: too_wide_for_outputs.keys().sorted_by(rule => rule.sort_key()),
   }
 
   // Sorting brings together all that's below each folder.
-  counted =
-    observed.keys().filter(need => can_count(need, renames)).sorted_by(need => need.sort_key())
+  var counted = observed.filter_map((need, seen) => {
+    if seen.counts() and can_earn_tree(need) { copy need } else { none }
+  })
+
+  counted.sort_by(need => need.sort_key())
 
   var trees = List<Rule>()
   for alike in counted.chunks_by(need => need.access) {
@@ -46,16 +48,14 @@ pub fn earned(
   trees
 }
 
-fn can_count(need: Need, renames: Renames) -> Bool {
-  (need.access.widens or need.access.is_for_folders)
-    and names.is_below(need.target, "/")
-    and not renames.files_behind(need).is_empty()
+fn can_earn_tree(need: Need) -> Bool {
+  (need.access.widens or need.access.is_for_folders) and names.is_below(need.target, "/")
 }
 
 type Search {
   tree_at: Threshold,
   widening: read Widening,
-  renames: read Renames,
+  observed: read Observations,
   too_wide: List<Rule>,
   too_wide_for_outputs: List<Rule>,
 }
@@ -65,7 +65,7 @@ type Search {
 // the needs that count toward it, in order.
 fn Search.highest(self, tree: Rule, counted: [Need]) -> List<Rule> {
   proved require tree.scope is :tree
-  proved require every need in counted { tree.covers(need) and can_count(need, @renames) }
+  proved require every need in counted { tree.covers(need) and can_count(need, @observed) }
   claim every found in result { @accepts(found, counted) }
 
   if counted.size < @tree_at { return [] }
@@ -75,10 +75,10 @@ fn Search.highest(self, tree: Rule, counted: [Need]) -> List<Rule> {
       and not @is_held_back(tree)
       and not @widening.would_expose(tree) {
     // No lower folder has more files than this one, so each need's files are counted only once.
-    is_enough = draft.count_files(counted, @renames) >= max(@tree_at, @widening.folder_at)
-      and draft.count_paths(counted, @renames) >= @widening.folder_at
+    is_enough = count_files(counted, @observed) >= max(@tree_at, @widening.folder_at)
+      and count_paths(counted, @observed) >= @widening.folder_at
     if not is_enough { return [] }
-    proof counts_are_enough(tree, counted, @renames, @tree_at, @widening.folder_at)
+    proof counts_are_enough(tree, counted, @observed, @tree_at, @widening.folder_at)
     return [tree]
   }
 

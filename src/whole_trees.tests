@@ -1,6 +1,9 @@
 import random { Rng }
 import ./named_paths { NamedPath }
+import ./draft
+import ./observations { Observation }
 import ./policy { Access }
+import ./samples
 
 // "a-b" sorts between "a" and what's inside "a".
 table Name | text: Str {
@@ -69,27 +72,30 @@ fn random_training(edit rng: Rng) -> Training {
 }
 
 fn Training.drafted(self, access: Access) -> Set<Rule> {
-  var observed = Set<Need>(), renames = Renames {}
-  for use in @uses {
-    need = Need { access, target: path_of(use.place) }
-    observed.add(need)
-    renames.files_used.get_or_insert(need, Set()).extend(use.files(access))
-  }
-
+  var others = List<Need>()
   if access is :write | :create | :delete {
     other: Access = if access is :write { :delete } else { :write }
-    observed.extend(@pages.map(place => Need { access: :stat, target: path_of(place) }))
-    observed.extend(@otherwise_changed.map(place => Need { access: other, target: path_of(place) }))
+    others.extend(@pages.map(place => Need { access: :stat, target: path_of(place) }))
+    others.extend(@otherwise_changed.map(place => Need { access: other, target: path_of(place) }))
   }
 
   if access is :write | :delete {
-    observed.extend(@created.map(place => Need { access: :create, target: path_of(place) }))
+    others.extend(@created.map(place => Need { access: :create, target: path_of(place) }))
+  }
+
+  var observed = samples.observations_of(others)
+  for use in @uses {
+    need = Need { access, target: path_of(use.place) }
+    edit seen = observed.get_or_insert(need, Observation {})
+    for file in use.files(access) {
+      seen.count_file(if file == need.target { none } else { file })
+    }
   }
 
   private = @private.map(place => NamedPath { path: path_of(place) })
   outputs = @outputs.map(place => NamedPath { path: path_of(place) })
   widening = Widening { folder_at: @folder_at, tree_at: @tree_at, private, outputs }
-  rules = draft.draft(observed, @inputs.map(place => path_of(place)), renames, widening).keys()
+  rules = draft.draft(observed, @inputs.map(place => path_of(place)), widening).keys()
   Set.of(rules.filter(rule => rule.access == access))
 }
 

@@ -2,11 +2,10 @@
 part of recorder
 
 proof fn draft_is_justified(recorder: Recorder, widening: Widening, rules: [Rule]) {
-  spec observed = Set.of(recorder.observed.keys())
-  spec drafted = draft.draft(observed, recorder.started, recorder.renames, widening)
+  spec observed = recorder.observed
+  spec drafted = draft.draft(observed, recorder.started, widening)
 
-  require Set.of(recorder.observed.keys()) returns _
-  require draft.draft(observed, recorder.started, recorder.renames, widening) returns _
+  require draft.draft(observed, recorder.started, widening) returns _
   require every rule in rules { drafted.has(rule) }
   require every rule, _ in drafted { rules.has(rule) }
 
@@ -14,7 +13,7 @@ proof fn draft_is_justified(recorder: Recorder, widening: Widening, rules: [Rule
 
   history = recorder.history
   threshold = widening.folder_at
-  prove every need in observed {
+  prove every need, _ in observed {
     any use in history { use.need == need }
   }
 
@@ -33,9 +32,7 @@ proof fn draft_is_justified(recorder: Recorder, widening: Widening, rules: [Rule
   } by {
     covered = observed.keys().filter(need => rule.covers(need))
 
-    if rule.scope is :folder {
-      counts_are_uses(rule, covered, recorder.renames, history, threshold)
-    }
+    if rule.scope is :folder { counts_are_uses(rule, covered, observed, history, threshold) }
   }
 
   prove every rule in rules {
@@ -46,7 +43,7 @@ proof fn draft_is_justified(recorder: Recorder, widening: Widening, rules: [Rule
     }
   } by {
     if rule.scope is :tree and widening.tree_at is some(count) {
-      tree_counts_are_uses(rule, observed.keys(), recorder.renames, history, count, threshold)
+      tree_counts_are_uses(rule, observed.keys(), observed, history, count, threshold)
     }
   }
 
@@ -58,15 +55,15 @@ proof fn draft_is_justified(recorder: Recorder, widening: Widening, rules: [Rule
 proof fn counts_are_uses(
   rule: Rule,
   covered: [Need],
-  renames: Renames,
+  observed: Observations,
   history: [Use],
   threshold: Int,
 ) {
-  require draft.count_paths(covered, renames) >= threshold
-  require draft.count_files(covered, renames) >= threshold
+  require observations.count_paths(covered, observed) >= threshold
+  require observations.count_files(covered, observed) >= threshold
   require every need in covered { rule.covers(need) }
   require every need in covered {
-    every file in renames.files_behind(need) {
+    every file in observations.counted_files(need, observed) {
       history.has(Use { need, first_path: file, counts: true })
     }
   }
@@ -75,9 +72,10 @@ proof fn counts_are_uses(
   claim has_enough_paths(rule, history, threshold)
 
   prove every need in covered {
-    renames.files_behind(need).is_empty() or any use in history { use.counts and use.need == need }
+    observations.counted_files(need, observed).is_empty()
+      or any use in history { use.counts and use.need == need }
   } by {
-    if renames.files_behind(need).first() is some(file) {
+    if observations.counted_files(need, observed).first() is some(file) {
       prove history.has(Use { need, first_path: file, counts: true })
     }
   }
@@ -86,16 +84,18 @@ proof fn counts_are_uses(
 // So are the subfolders, paths and files that it counted for a tree.
 proof fn tree_counts_are_uses(
   tree: Rule,
-  observed: [Need],
-  renames: Renames,
+  needs: [Need],
+  observed: Observations,
   history: [Use],
   tree_at: Int,
   folder_at: Int,
 ) {
-  require whole_trees.has_enough_uses(tree, observed, renames, tree_at, folder_at)
-  require every need in observed {
+  require whole_trees.has_enough_uses(tree, needs, observed, tree_at, folder_at)
+  require every need in needs {
     every file: List<u8> {
-      if renames.is_behind(file, need) { history.has(Use { need, first_path: file, counts: true }) }
+      if observations.is_counted(file, need, observed) {
+        history.has(Use { need, first_path: file, counts: true })
+      }
     }
   }
 

@@ -24,53 +24,59 @@ pub spec fn is_inside(rule: Rule, tree: Rule) -> Bool {
 pub spec fn has_enough_uses(
   tree: Rule,
   needs: [Need],
-  renames: Renames,
+  observed: Observations,
   tree_at: Int,
   folder_at: Int,
 ) -> Bool {
   (every files: Set<List<u8>> {
     files.size >= max(tree_at, folder_at) or any need in needs {
       tree.covers(need)
-        and any file: List<u8> { renames.is_behind(file, need) and not files.has(file) }
+        and any file: List<u8> { is_counted(file, need, observed) and not files.has(file) }
     }
   })
     and (every paths: Set<List<u8>> {
       paths.size >= folder_at or any need in needs {
-        counts_toward(tree, need, renames) and not paths.has(need.target)
+        counts_toward(tree, need, observed) and not paths.has(need.target)
       }
     })
     and every subfolders: Set<List<u8>> {
       subfolders.size >= tree_at or any need in needs {
-        counts_toward(tree, need, renames) and any name: List<u8> {
+        counts_toward(tree, need, observed) and any name: List<u8> {
           tree.has_in_subfolder(name, need) and not subfolders.has(name)
         }
       }
     }
 }
 
-spec fn counts_toward(tree: Rule, need: Need, renames: Renames) -> Bool {
-  tree.covers(need) and any file: List<u8> { renames.is_behind(file, need) }
+spec fn can_count(need: Need, observed: Observations) -> Bool {
+  can_earn_tree(need) and observed.get(need) is some(seen) and seen.counts()
+}
+
+spec fn counts_toward(tree: Rule, need: Need, observed: Observations) -> Bool {
+  tree.covers(need) and any file: List<u8> { is_counted(file, need, observed) }
 }
 
 spec fn Search.accepts(self, tree: Rule, needs: [Need]) -> Bool {
   is_permitted(tree, @too_wide, @too_wide_for_outputs, @widening)
-    and has_enough_uses(tree, needs, @renames, @tree_at, @widening.folder_at)
+    and has_enough_uses(tree, needs, @observed, @tree_at, @widening.folder_at)
 }
 
 proof fn counts_are_enough(
   tree: Rule,
   counted: [Need],
-  renames: Renames,
+  observed: Observations,
   tree_at: Int,
   folder_at: Int,
 ) {
-  require every need in counted { tree.covers(need) and can_count(need, renames) }
+  require every need in counted { tree.covers(need) and can_count(need, observed) }
   require subfolders_used(tree, counted).size >= tree_at
-  require draft.count_files(counted, renames) >= max(tree_at, folder_at)
-  require draft.count_paths(counted, renames) >= folder_at
-  claim has_enough_uses(tree, counted, renames, tree_at, folder_at)
+  require count_files(counted, observed) >= max(tree_at, folder_at)
+  require count_paths(counted, observed) >= folder_at
+  claim has_enough_uses(tree, counted, observed, tree_at, folder_at)
 
-  prove every need in counted { counts_toward(tree, need, renames) } by {
-    if renames.files_behind(need).first() is some(file) { prove renames.is_behind(file, need) }
+  prove every need in counted { counts_toward(tree, need, observed) } by {
+    if counted_files(need, observed).first() is some(file) {
+      prove is_counted(file, need, observed)
+    }
   }
 }
