@@ -32,6 +32,14 @@ pub data Rule { access: Access, target: List<u8>, scope: Scope }
 
 pub fn Need.exact_rule(self) -> Rule { Rule { access: @access, target: @target, scope: :exact } }
 
+// The `*` that would cover this need, if its kind of access can earn one and it's in a folder.
+pub fn Need.folder_rule(self) -> Rule? {
+  claim if result is some(rule) { rule.scope is :folder and rule.covers(self) }
+
+  if not @access.widens { return none }
+  Rule { access: @access, target: try names.folder_of(@target), scope: :folder }
+}
+
 // A policy's order is by kind of access, and then by target. That puts all that's below a folder
 // together, straight after the folder's own rules, which the binary searches rely on.
 fn sort_key(access: Access, target: [u8]) -> (Int, [u8]) { (Int(access), target) }

@@ -1,34 +1,22 @@
 // Finds the folders that have earned a rule for all that's below them.
 part proofs/whole_trees
 
+import ./inputs { Inputs }
 import ./names
 import ./observations { Observations, count_files, count_paths, counted_files, is_counted }
 import ./policy { Need, Rule }
 import ./widening { Threshold, Widening }
 
-// Returns the highest trees that are earned, in a policy's order. `too_wide` has the rules for
-// folders that would allow a new kind of change to an input. An output folder's tree is judged by
-// `too_wide_for_outputs` in its place.
-pub fn earned(
-  observed: Observations,
-  too_wide: Set<Rule>,
-  too_wide_for_outputs: Set<Rule>,
-  widening: Widening,
-) -> List<Rule> {
+// Returns the highest trees that are earned, in a policy's order.
+pub fn earned(observed: Observations, inputs: Inputs, widening: Widening) -> List<Rule> {
   claim every tree in result {
-    is_permitted(tree, too_wide.keys(), too_wide_for_outputs.keys(), widening)
+    is_permitted(tree, inputs, widening)
       and widening.tree_at is some(count)
       and has_enough_uses(tree, observed.keys(), observed, count, widening.folder_at)
   }
 
   tree_at = widening.tree_at else return []
-  search = Search {
-    tree_at,
-    widening,
-    observed,
-    too_wide: too_wide.keys().sorted_by(rule => rule.sort_key()),
-    too_wide_for_outputs: too_wide_for_outputs.keys().sorted_by(rule => rule.sort_key()),
-  }
+  search = Search { tree_at, widening, observed, inputs }
 
   // Sorting brings together all that's below each folder.
   var counted = observed.filter_map((need, seen) => {
@@ -56,10 +44,8 @@ type Search {
   tree_at: Threshold,
   widening: read Widening,
   observed: read Observations,
-  too_wide: List<Rule>,
-  too_wide_for_outputs: List<Rule>,
+  inputs: read Inputs,
 }
-  claim policy.is_in_order(@too_wide) and policy.is_in_order(@too_wide_for_outputs)
 
 // Returns `tree` if it's earned, and otherwise the highest trees inside it that are. `counted` has
 // the needs that count toward it, in order.
@@ -72,7 +58,7 @@ fn Search.highest(self, tree: Rule, counted: [Need]) -> List<Rule> {
 
   if tree.target != "/".bytes
       and subfolders_used(tree, counted).size >= @tree_at
-      and not @is_held_back(tree)
+      and not @inputs.hold_back(tree)
       and not @widening.would_expose(tree) {
     // No lower folder has more files than this one, so each need's files are counted only once.
     is_enough = count_files(counted, @observed) >= max(@tree_at, @widening.folder_at)
@@ -91,25 +77,6 @@ fn Search.highest(self, tree: Rule, counted: [Need]) -> List<Rule> {
   }
 
   trees
-}
-
-// Whether the tree's own folder, or any below it, is too wide for that kind of access.
-fn Search.is_held_back(self, tree: Rule) -> Bool {
-  if @widening.is_for_output(tree) {
-    takes_in_any(tree, @too_wide_for_outputs)
-  } else {
-    takes_in_any(tree, @too_wide)
-  }
-}
-
-fn takes_in_any(tree: Rule, rules: [Rule]) -> Bool {
-  proved require policy.is_in_order(rules)
-  claim result == any rule in rules { is_inside(rule, tree) }
-
-  at = rules.partition_point(rule => rule.sort_key() < tree.sort_key())
-  rules.get(at) is some(rule)
-    and rule.access == tree.access
-    and rule.target.starts_with(tree.target)
 }
 
 // Names the tree's direct subfolders that these needs use, in the order of their first use.
