@@ -1,6 +1,6 @@
 // Generalizes what the training runs needed into a short list of rules.
 import ./inputs { Inputs, is_only_read }
-import ./observations { Observations, count_files, count_paths }
+import ./observations { Observations, has_files, has_paths }
 import ./policy { Need, Rule }
 import ./whole_trees
 import ./widening { Widening }
@@ -29,11 +29,8 @@ pub fn draft(
   claim every rule, _ in result {
     if rule.scope is :folder {
       rule.access.widens
-        and is_enough(
-          observed.keys().filter(need => rule.covers(need)),
-          observed,
-          widening.folder_at,
-        )
+        and has_paths(rule, observed, widening.folder_at)
+        and has_files(rule, observed, widening.folder_at)
     }
   }
 
@@ -43,7 +40,7 @@ pub fn draft(
       rule.access is not :call | :exec | :connect
         and rule.target != "/".bytes
         and widening.tree_at is some(count)
-        and whole_trees.has_enough_uses(rule, observed.keys(), observed, count, widening.folder_at)
+        and whole_trees.has_enough_uses(rule, observed, count, widening.folder_at)
     }
   }
 
@@ -96,24 +93,15 @@ fn earned_folders(observed: Observations, inputs: Inputs, widening: Widening) ->
   claim every rule in result { is_earned(rule, observed, inputs, widening) }
 
   threshold = widening.folder_at
-  needs = observed.keys()
-  neighbors = needs.group_by(need => need.folder_rule())
-  prove every rule, group in neighbors {
-    identical(group, needs.filter(need => need.folder_rule() == rule))
-  }
-
   var earned = Set<Rule>()
-  for shared, group in neighbors {
+  for shared, group in observed.keys().group_by(need => need.folder_rule()) {
     invariant every rule in earned { is_earned(rule, observed, inputs, widening) }
 
     if shared is some(folder)
         and group.size >= threshold
-        and count_paths(group, observed) >= threshold
-        and count_files(group, observed) >= threshold
+        and observations.is_enough_for(folder, group, observed, threshold, threshold)
         and not widening.would_expose(folder)
         and not inputs.hold_back(folder) {
-      prove group[0].folder_rule() == shared
-      proof filter_same(needs, need => need.folder_rule() == shared, need => folder.covers(need))
       earned.add(folder)
     }
   }
@@ -124,11 +112,8 @@ fn earned_folders(observed: Observations, inputs: Inputs, widening: Widening) ->
 spec fn is_earned(rule: Rule, observed: Observations, inputs: Inputs, widening: Widening) -> Bool {
   rule.scope is :folder
     and rule.access.widens
-    and is_enough(observed.keys().filter(need => rule.covers(need)), observed, widening.folder_at)
+    and has_paths(rule, observed, widening.folder_at)
+    and has_files(rule, observed, widening.folder_at)
     and not widening.would_expose(rule)
     and not inputs.hold_back(rule)
-}
-
-spec fn is_enough(needs: [Need], observed: Observations, threshold: Int) -> Bool {
-  count_paths(needs, observed) >= threshold and count_files(needs, observed) >= threshold
 }

@@ -1,7 +1,7 @@
 // What the training runs needed, and which of the files that they used count toward a wide rule.
 // A file is known by its first path, so that renaming it doesn't make it count again.
 import ./evidence { Evidence }
-import ./policy { Need }
+import ./policy { Need, Rule }
 
 pub type Observations = Map<Need, Observation>
 
@@ -36,32 +36,61 @@ pub fn counted_files(need: Need, observed: Observations) -> List<List<u8>> {
   files
 }
 
-pub fn count_paths(needs: [Need], observed: Observations) -> Size {
-  // A path counts only if some file does there, and then only once.
-  claim every paths: Set<List<u8>> {
-    if every need in needs {
-      counted_files(need, observed).is_empty() or paths.has(need.target)
-    } {
-      result <= paths.size
-    }
+// Whether that many different paths and files count toward a rule, among some needs that it covers.
+pub fn is_enough_for(
+  rule: Rule,
+  covered: [Need],
+  observed: Observations,
+  min_paths: Int,
+  min_files: Int,
+) -> Bool {
+  proved require every need in covered { rule.covers(need) }
+  claim if result {
+    has_paths(rule, observed, min_paths) and has_files(rule, observed, min_files)
   }
 
-  Set.of(needs.filter_map(need => if observed[need].counts() {
-    need.target[..]
-  } else {
-    none
-  })).size
+  var paths = Set<List<u8>>(), files = Set<List<u8>>()
+  for need in covered {
+    invariant every path in paths { is_path_for(rule, path, observed) }
+    invariant every file in files { is_file_for(rule, file, observed) }
+
+    for file in counted_files(need, observed) {
+      invariant every path in paths { is_path_for(rule, path, observed) }
+      invariant every each in files { is_file_for(rule, each, observed) }
+
+      paths.add(need.target)
+      files.add(file)
+    }
+
+    // Stopping here saves a lookup for each other file in a large folder.
+    if paths.size >= min_paths and files.size >= min_files { return true }
+  }
+
+  false
 }
 
-pub fn count_files(needs: [Need], observed: Observations) -> Size {
-  // No file counts twice: any set that has them all is at least this large.
-  claim every files: Set<List<u8>> {
-    if every need in needs {
-      every file in counted_files(need, observed) { files.has(file) }
-    } {
-      result <= files.size
-    }
+// No path counts twice, since any smaller set of paths leaves out one that counts.
+pub spec fn has_paths(rule: Rule, observed: Observations, count: Int) -> Bool {
+  every paths: Set<List<u8>> {
+    paths.size >= count
+      or any path: List<u8> { is_path_for(rule, path, observed) and not paths.has(path) }
   }
+}
 
-  Set.of(needs.flat_map(need => counted_files(need, observed))).size
+// The same for files.
+pub spec fn has_files(rule: Rule, observed: Observations, count: Int) -> Bool {
+  every files: Set<List<u8>> {
+    files.size >= count
+      or any file: List<u8> { is_file_for(rule, file, observed) and not files.has(file) }
+  }
+}
+
+// A path counts only if some file does there.
+pub spec fn is_path_for(rule: Rule, path: [u8], observed: Observations) -> Bool {
+  need = Need { access: rule.access, target: path }
+  rule.covers(need) and any file: List<u8> { is_counted(file, need, observed) }
+}
+
+pub spec fn is_file_for(rule: Rule, file: [u8], observed: Observations) -> Bool {
+  any need, _ in observed { rule.covers(need) and is_counted(file, need, observed) }
 }

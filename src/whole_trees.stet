@@ -3,7 +3,7 @@ part proofs/whole_trees
 
 import ./inputs { Inputs }
 import ./names
-import ./observations { Observations, count_files, count_paths, counted_files, is_counted }
+import ./observations { Observations, has_files, has_paths }
 import ./policy { Need, Rule }
 import ./widening { Threshold, Widening }
 
@@ -12,7 +12,7 @@ pub fn earned(observed: Observations, inputs: Inputs, widening: Widening) -> Lis
   claim every tree in result {
     is_permitted(tree, inputs, widening)
       and widening.tree_at is some(count)
-      and has_enough_uses(tree, observed.keys(), observed, count, widening.folder_at)
+      and has_enough_uses(tree, observed, count, widening.folder_at)
   }
 
   tree_at = widening.tree_at else return []
@@ -27,7 +27,7 @@ pub fn earned(observed: Observations, inputs: Inputs, widening: Widening) -> Lis
 
   var trees = List<Rule>()
   for alike in counted.chunks_by(need => need.access) {
-    invariant every tree in trees { search.accepts(tree, counted) }
+    invariant every tree in trees { search.accepts(tree) }
 
     root = Rule { access: alike[0].access, target: "/".bytes, scope: :tree }
     trees.append(search.highest(root, alike))
@@ -52,7 +52,7 @@ type Search {
 fn Search.highest(self, tree: Rule, counted: [Need]) -> List<Rule> {
   proved require tree.scope is :tree
   proved require every need in counted { tree.covers(need) and can_count(need, @observed) }
-  claim every found in result { @accepts(found, counted) }
+  claim every found in result { @accepts(found) }
 
   if counted.size < @tree_at { return [] }
 
@@ -61,16 +61,16 @@ fn Search.highest(self, tree: Rule, counted: [Need]) -> List<Rule> {
       and not @inputs.hold_back(tree)
       and not @widening.would_expose(tree) {
     // No lower folder has more files than this one, so each need's files are counted only once.
-    is_enough = count_files(counted, @observed) >= max(@tree_at, @widening.folder_at)
-      and count_paths(counted, @observed) >= @widening.folder_at
-    if not is_enough { return [] }
-    proof counts_are_enough(tree, counted, @observed, @tree_at, @widening.folder_at)
+    min_paths = @widening.folder_at
+    min_files = max(@tree_at, @widening.folder_at)
+    if not observations.is_enough_for(tree, counted, @observed, min_paths, min_files) { return [] }
+    proof subfolders_are_enough(tree, counted, @observed, @tree_at)
     return [tree]
   }
 
   var trees = List<Rule>()
   for inside in counted.chunks_by(need => subfolder_holding(tree, need)) {
-    invariant every found in trees { @accepts(found, counted) }
+    invariant every found in trees { @accepts(found) }
 
     name = subfolder_holding(tree, inside[0]) else continue
     trees.append(@highest(Rule { ..tree, target: concat([tree.target, name, "/"]) }, inside))
