@@ -115,5 +115,5 @@ spec fn is_earned(rule: Rule, observed: Observations, inputs: Inputs, widening: 
     and has_paths(rule, observed, widening.folder_at)
     and has_files(rule, observed, widening.folder_at)
     and not widening.would_expose(rule)
-    and not inputs.hold_back(rule)
+    and not inputs.stand_against(rule)
 }

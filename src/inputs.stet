@@ -15,7 +15,10 @@ data Input {
   was_deleted: Bool,
 }
 
-fn Input.new(path: [u8], was_read_or_run: Bool, observed: Observations) -> Input {
+fn Input.new(path: [u8], observed: Observations, was_read_or_run: Bool) -> Input {
+  claim result.path == path and result.was_read_or_run == was_read_or_run
+  claim result.is_accurate(observed)
+
   Input {
     path,
     folder: names.folder_of(path) else path,
@@ -24,6 +27,13 @@ fn Input.new(path: [u8], was_read_or_run: Bool, observed: Observations) -> Input
     was_created: observed.has(Need { access: :create, target: path }),
     was_deleted: observed.has(Need { access: :delete, target: path }),
   }
+}
+
+spec fn Input.is_accurate(self, observed: Observations) -> Bool {
+  @folder == (names.folder_of(@path) else @path)
+    and @was_written == observed.has(Need { access: :write, target: @path })
+    and @was_created == observed.has(Need { access: :create, target: @path })
+    and @was_deleted == observed.has(Need { access: :delete, target: @path })
 }
 
 // An input holds back a rule that would allow a new kind of change to it. In an output folder, that
@@ -47,14 +57,49 @@ fn Input.is_new_change(self, access: Access) -> Bool {
 
 // Sorting brings together the inputs in each folder, followed by those below it.
 pub type Inputs { by_folder: List<Input>, widening: read Widening }
+  claim every later in 0..@by_folder.size {
+    every earlier in 0..later {
+      not @by_folder[later].folder.less(@by_folder[earlier].folder)
+    }
+  }
+  claim every input in @by_folder {
+    input.folder == (names.folder_of(input.path) else input.path)
+  }
 
 // `started` has the paths of the programs that the runs began with.
 pub fn Inputs.new(observed: Observations, started: [List<u8>], widening: Widening) -> Inputs {
-  var found = List<Input>()
-  for path in started { found.push(Input(path, true, observed)) }
+  // A rule is held back just when it would allow a new kind of change to an input. For an output
+  // folder's rule, that has to be one that was only read or run.
+  claim every wide: Rule {
+    result.stand_against(wide) == any change: Need {
+      change.access is :write | :create | :delete
+        and wide.covers(change)
+        and not observed.has(change)
+        and (is_only_read(change.target, observed, started)
+          or (is_input(change.target, observed, started) and not widening.is_for_output(wide)))
+    }
+  }
+
+  var found = started.map(path => Input(path, observed, was_read_or_run: true))
+  spec programs = found
   for need, _ in observed {
+    invariant every input in programs { found.has(input) }
+    invariant every input in found {
+      input.is_accurate(observed)
+        and is_input(input.path, observed, started)
+        and (not input.was_read_or_run or is_read_or_run(input.path, observed, started))
+    }
+
+    invariant every done, _ in observed {
+      if not _rest.has(done) and done.access is :read | :stat | :exec {
+        any input in found {
+          input.path == done.target and input.was_read_or_run == (done.access is not :stat)
+        }
+      }
+    }
+
     if need.access is :read | :stat | :exec {
-      found.push(Input(need.target, need.access is not :stat, observed))
+      found.push(Input(need.target, observed, was_read_or_run: need.access is not :stat))
     }
   }
 
@@ -64,6 +109,9 @@ pub fn Inputs.new(observed: Observations, started: [List<u8>], widening: Widenin
 
 // Whether any input holds back this rule for a folder or a tree.
 pub fn Inputs.hold_back(self, wide: Rule) -> Bool {
+  proved require wide.scope is not :exact
+  claim result == @stand_against(wide)
+
   if wide.access is not :write | :create | :delete { return false }
 
   is_for_output = @widening.is_for_output(wide)
@@ -76,12 +124,25 @@ pub fn Inputs.hold_back(self, wide: Rule) -> Bool {
   false
 }
 
+pub spec fn Inputs.stand_against(self, wide: Rule) -> Bool {
+  any input in @by_folder { input.holds_back(wide, @widening.is_for_output(wide)) }
+}
+
 fn reaches(wide: Rule, folder: [u8]) -> Bool {
   if wide.scope is :tree { folder.starts_with(wide.target) } else { folder == wide.target }
 }
 
+pub spec fn is_input(path: [u8], observed: Observations, started: [List<u8>]) -> Bool {
+  started.has(path)
+    or any need, _ in observed { need.access is :read | :stat | :exec and need.target == path }
+}
+
+spec fn is_read_or_run(path: [u8], observed: Observations, started: [List<u8>]) -> Bool {
+  started.has(path)
+    or any need, _ in observed { need.access is :read | :exec and need.target == path }
+}
+
 pub spec fn is_only_read(path: [u8], observed: Observations, started: [List<u8>]) -> Bool {
-  (started.has(path)
-      or any need, _ in observed { need.access is :read | :exec and need.target == path })
+  is_read_or_run(path, observed, started)
     and not any need, _ in observed { need.access is :write | :delete and need.target == path }
 }

@@ -63,7 +63,17 @@ pub fn is_enough_for(
     }
 
     // Stopping here saves a lookup for each other file in a large folder.
-    if paths.size >= min_paths and files.size >= min_files { return true }
+    if paths.size >= min_paths and files.size >= min_files {
+      prove every others: Set<List<u8>> {
+        if every path in paths { others.has(path) } { paths.size <= others.size }
+      }
+
+      prove every others: Set<List<u8>> {
+        if every file in files { others.has(file) } { files.size <= others.size }
+      }
+
+      return true
+    }
   }
 
   false
