@@ -81,9 +81,7 @@ pub fn Inputs.new(observed: Observations, started: [List<u8>], widening: Widenin
   }
 
   var found = started.map(path => Input(path, observed, was_read_or_run: true))
-  spec programs = found
   for need, _ in observed {
-    invariant every input in programs { found.has(input) }
     invariant every input in found {
       input.is_accurate(observed)
         and is_input(input.path, observed, started)
