@@ -78,9 +78,10 @@ pub fn draft(
   }
 
   inputs = Inputs(observed, started, widening)
-  folders = earned_folders(observed, inputs, widening)
+  needs = observed.keys()
+  folders = earned_folders(needs, observed, inputs, widening)
   trees = whole_trees.earned(observed, inputs, widening)
-  observed.keys().group_by(need => {
+  needs.group_by(need => {
     if whole_trees.covering(trees, need) is some(tree) { return tree }
     if need.folder_rule() is some(folder) and folders.has(folder) { return folder }
     need.exact_rule()
@@ -89,12 +90,17 @@ pub fn draft(
 
 // The rules for folders in which enough different files were used, and that no private path or
 // input holds back.
-fn earned_folders(observed: Observations, inputs: Inputs, widening: Widening) -> Set<Rule> {
+fn earned_folders(
+  needs: [Need],
+  observed: Observations,
+  inputs: Inputs,
+  widening: Widening,
+) -> Set<Rule> {
   claim every rule in result { is_earned(rule, observed, inputs, widening) }
 
   threshold = widening.folder_at
   var earned = Set<Rule>()
-  for shared, group in observed.keys().group_by(need => need.folder_rule()) {
+  for shared, group in needs.group_by(need => need.folder_rule()) {
     invariant every rule in earned { is_earned(rule, observed, inputs, widening) }
 
     if shared is some(folder)
@@ -115,5 +121,5 @@ spec fn is_earned(rule: Rule, observed: Observations, inputs: Inputs, widening: 
     and has_paths(rule, observed, widening.folder_at)
     and has_files(rule, observed, widening.folder_at)
     and not widening.would_expose(rule)
-    and not inputs.stand_against(rule)
+    and not inputs.any_is_exposed_by(rule)
 }

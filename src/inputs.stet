@@ -36,10 +36,10 @@ spec fn Input.is_accurate(self, observed: Observations) -> Bool {
     and @was_deleted == observed.has(Need { access: :delete, target: @path })
 }
 
-// An input holds back a rule that would allow a new kind of change to it. In an output folder, that
-// goes just for one that was only read or run. Needing `create` is no sign of an output, since a
+// Whether the rule would allow a new kind of change to this input. An output folder's rule is let
+// off, unless the input was only read or run. Needing `create` is no sign of an output, since a
 // tool may open an input with CREATE, as databases do.
-fn Input.holds_back(self, wide: Rule, is_for_output: Bool) -> Bool {
+fn Input.is_exposed_by(self, wide: Rule, is_for_output: Bool) -> Bool {
   is_only_read = @was_read_or_run and not @was_written and not @was_deleted
   (is_only_read or not is_for_output)
     and @is_new_change(wide.access)
@@ -71,7 +71,7 @@ pub fn Inputs.new(observed: Observations, started: [List<u8>], widening: Widenin
   // A rule is held back just when it would allow a new kind of change to an input. For an output
   // folder's rule, that has to be one that was only read or run.
   claim every wide: Rule {
-    result.stand_against(wide) == any change: Need {
+    result.any_is_exposed_by(wide) == any change: Need {
       change.access is :write | :create | :delete
         and wide.covers(change)
         and not observed.has(change)
@@ -105,25 +105,23 @@ pub fn Inputs.new(observed: Observations, started: [List<u8>], widening: Widenin
   Inputs { by_folder: found, widening }
 }
 
-// Whether any input holds back this rule for a folder or a tree.
+// A rule for a folder or a tree is held back if it exposes any input.
 pub fn Inputs.hold_back(self, wide: Rule) -> Bool {
   proved require wide.scope is not :exact
-  claim result == @stand_against(wide)
+  claim result == @any_is_exposed_by(wide)
 
   if wide.access is not :write | :create | :delete { return false }
 
   is_for_output = @widening.is_for_output(wide)
-  first = @by_folder.partition_point(input => input.folder < wide.target[..])
-  for input in @by_folder[first..] {
-    if not reaches(wide, input.folder) { break }
-    if input.holds_back(wide, is_for_output) { return true }
-  }
-
-  false
+  start = @by_folder.partition_point(input => input.folder < wide.target[..])
+  end = @by_folder.partition_point(
+    input => input.folder < wide.target[..] or reaches(wide, input.folder)
+  )
+  @by_folder[start..end].any(input => input.is_exposed_by(wide, is_for_output))
 }
 
-pub spec fn Inputs.stand_against(self, wide: Rule) -> Bool {
-  any input in @by_folder { input.holds_back(wide, @widening.is_for_output(wide)) }
+pub spec fn Inputs.any_is_exposed_by(self, wide: Rule) -> Bool {
+  any input in @by_folder { input.is_exposed_by(wide, @widening.is_for_output(wide)) }
 }
 
 fn reaches(wide: Rule, folder: [u8]) -> Bool {

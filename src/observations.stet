@@ -19,7 +19,9 @@ pub fn Observation.count_file(edit self, first_path: [u8]?) {
   if first_path is some(path) { @renamed_files.add(path) } else { @counts_unrenamed_file = true }
 }
 
-pub fn Observation.counts(self) -> Bool { @counts_unrenamed_file or not @renamed_files.is_empty() }
+pub fn Observation.has_counted_file(self) -> Bool {
+  @counts_unrenamed_file or not @renamed_files.is_empty()
+}
 
 // Whether the file that began at this path counts for the need.
 pub spec fn is_counted(file: [u8], need: Need, observed: Observations) -> Bool {

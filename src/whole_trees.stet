@@ -18,11 +18,11 @@ pub fn earned(observed: Observations, inputs: Inputs, widening: Widening) -> Lis
   tree_at = widening.tree_at else return []
   search = Search { tree_at, widening, observed, inputs }
 
-  // Sorting brings together all that's below each folder.
   var counted = observed.filter_map((need, seen) => {
-    if seen.counts() and can_earn_tree(need) { copy need } else { none }
+    if seen.has_counted_file() and can_earn_tree(need) { copy need } else { none }
   })
 
+  // Sorting brings together all that's below each folder.
   counted.sort_by(need => need.sort_key())
 
   var trees = List<Rule>()

@@ -74,11 +74,11 @@ proof fn subfolders_are_uses(tree: Rule, observed: Observations, history: [Use],
   }
 
   prove every need, seen in observed {
-    if seen.counts() {
+    if seen.has_counted_file() {
       any use in history { use.counts and use.need == need }
     }
   } by {
     file = seen.renamed_files.keys().first() else need.target
-    prove if seen.counts() { history.has(Use { need, first_path: file, counts: true }) }
+    prove if seen.has_counted_file() { history.has(Use { need, first_path: file, counts: true }) }
   }
 }
