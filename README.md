@@ -1,23 +1,27 @@
 # sysrec
 
-A system call policy recorder. It runs a program on an invented machine, decodes each request that it makes, and drafts a short allowlist of what it really needed. Then it shows what a new run would have had refused. [MACHINE.md](MACHINE.md) describes the machine and how to write programs for it.
+sysrec is a system call policy recorder. It's for administrators of locked-down desktops, who need to know what a build tool really requires before they restrict it. It watches some training runs of the tool, and drafts a short allowlist, called a policy, with the evidence for each rule. Then it shows what a new run would have had refused under that policy.
 
-## Try it
+The tools run on an invented machine, which you describe in a text file, so they never touch your real files or network. [MACHINE.md](MACHINE.md) describes the machine and how to write programs for it.
 
-`stet build` writes the command to tmp/main. In the example, `make` runs `cpp | cc` on each source file of a project.
+## Learn a policy, and check a new run
 
-    tmp/main trace -m examples/desktop.machine "/bin/make /work/lib"
+In this example, `make` runs `cpp | cc` on each source file of a project. From the top of a fresh checkout, these commands build sysrec, learn a policy from two builds, and check a third build after an update to the desktop:
+
+    stet build
     tmp/main learn -m examples/desktop.machine "/bin/make /work/app" "/bin/make /work/lib" > tmp/policy
-    tmp/main tree -p tmp/policy
     tmp/main check -p tmp/policy -m examples/desktop.machine -m examples/update.machine "/bin/make /work/app"
 
-Each quoted command is one run, on a new copy of the machine. Its first space begins the argument, so a run can't start with a program that has a space in its path. `trace` prints every call, and `learn` prints each rule with its evidence:
+Each `-m` names a machine file, and later ones add to earlier ones. Each quoted command is one run, on a new copy of the machine. `learn` prints each rule with its evidence, so tmp/policy has entries like this:
 
     read /usr/include/*                       # 12 calls in 2 runs
       # run 1: [2 /bin/cpp] open(/usr/include/stdio.h, READ) = 7
       # 3 names used: stdio.h, stdlib.h, string.h
 
-`tree` draws the decision tree that `check` uses. Here `check` lets a new source file and a new header through, and catches a compiler that an update has tampered with:
+The update adds a source file and tampers with the compiler. `check` lets the new file and its header through, catches the compiler, and exits with 1:
+
+    # run 1, "/bin/make /work/app", exited with 0
+    # 20 of 177 calls would have been refused.
 
     refused: read /home/ann/.ssh/key          # 8 calls in 1 run
       # run 1: [3 /bin/cc] open(/home/ann/.ssh/key, READ) = 4
@@ -30,19 +34,22 @@ Each quoted command is one run, on a new copy of the machine. Its first space be
 
 **Read `check`'s `failed:` lines too, even when it passes.** They list the calls that the policy doesn't allow but that failed anyway, and they don't affect the exit code. An attack on a file or a server that your machine file lacks shows only there.
 
-If any process crashed in a run that finished, `learn` and `check` say so, straight after that run's exit code:
+## The four commands
 
-    # run 2 had 2 crashes, the first in [2 /bin/cc]: division by zero at 0x0008
+| Command | What it does |
+|-|-|
+| `learn -m MACHINE RUN…` | It prints a policy that allows the runs. |
+| `check -p POLICY -m MACHINE RUN…` | It prints what the policy would have refused. |
+| `trace -m MACHINE RUN…` | It prints every call that the runs make. |
+| `tree -p POLICY` | It draws the decision tree that `check` uses. |
 
-Such a run may not have done all its work, so the policy may lack rules, or the check may have had little to refuse. A crash changes no rule or exit code, and calling `exit` with 255 isn't one.
+A run is a program and its argument. Its first space begins the argument, so a run can't start with a program that has a space in its path.
 
-`trace` sends each line on to a file or a pipe within a second, so if a program hangs, you can stop the command and see its last calls.
+## Folders
 
-`--widen-at N` sets how many different files earn a rule for their folder, which is 3 by default. `--max-steps N` gives up on a run that may never end.
+`learn` gives a whole folder one wide rule, such as `read /usr/include/*`, once enough different files in it were used in the same way, at as many different paths. `--widen-at N` sets how many that takes, and is 3 by default. Programs are always listed one by one, since their folder is likely to hold a shell.
 
-`--max-disk N` gives up on a run whose files would total over N bytes more than when it started, and is 268435456 by default. The write that would pass it isn't made, traced or counted. A deleted file counts while it's open, zeros that fill a gap count too, and space that's freed can be used again. This bounds only the files' contents, and not the memory that names, pipes, processes or the recorded calls take.
-
-The exit code is 1 if `check` would have refused a call that succeeded, 2 for a bad option or file, or for a second `-p`, and 3 if a run couldn't start or finish. If output is lost, as on a full disk, 101 takes the place of 0.
+Except in an output folder, a wide `write`, `create` or `delete` is held back if it would allow a new kind of change to a file that was read, run or passed to `stat`. So a compiler that writes beside its sources doesn't earn the right to overwrite them. [NOTES.md](NOTES.md) has the fine points of these rules and those below.
 
 ## Trees and private paths
 
@@ -64,7 +71,7 @@ So `check` lets the new package through, and refuses only this:
     refused: read /etc/shadow                 # 1 call in 1 run
       # run 1: [1 /bin/bundle] open(/etc/shadow, READ) = 6
 
-`--tree-at N` lets a folder earn a rule for all that's below it, once N of its direct subfolders and N different files were used in the same way. N is at least 2, and without it no tree is learned. NOTES.md has the other conditions.
+`--tree-at N` lets a folder earn a rule for all that's below it, once N of its direct subfolders and N different files were used in the same way. N is at least 2, and without it no tree is learned.
 
 `--private PATH` stops any `*` or `**` from being learned that would cover PATH or a path below it. What the runs did to such a path still earns its exact rule. It can be repeated, works without `--tree-at`, and is spelled as a policy's exact path is. It only guides `learn`, so it doesn't stop a wildcard that you add by hand.
 
@@ -106,6 +113,28 @@ A policy is text that you can edit, with a rule on each line. A `#` begins a com
 
 A rename needs `read` and `delete` on its source, and `write` and `create` on its target. It needs no `read` if the file is the run's own, which means that one of the run's processes made it or emptied it with TRUNCATE. `/folder/*` covers what's directly in a folder, and `/folder/**` every path below it at any depth, but not the folder itself. Any unusual byte in a path is written as `%XX`, so a file that's named `*` is `%2A`.
 
+## Runs that crash, hang or fill the disk
+
+If any process crashed in a run that finished, `learn` and `check` say so, straight after that run's exit code:
+
+    # run 2 had 2 crashes, the first in [2 /bin/cc]: division by zero at 0x0008
+
+Such a run may not have done all its work, so the policy may lack rules, or the check may have had little to refuse. A crash changes no rule or exit code, and calling `exit` with 255 isn't one.
+
+`trace` sends each line on to a file or a pipe within a second, so if a program hangs, you can stop the command and see its last calls. `--max-steps N` gives up on a run after N instructions, and is off by default.
+
+`--max-disk N` gives up on a run whose files would total over N bytes more than when it started, and is 268435456 by default. The write that would pass it isn't made, traced or counted. A deleted file counts while it's open, zeros that fill a gap count too, and space that's freed can be used again. This bounds only the files' contents. Nothing limits the memory that names, pipes, connections, processes or the recorded calls take.
+
+## Exit codes
+
+| Code | Meaning |
+|-|-|
+| 0 | The command did its job, and `check` found nothing to refuse. |
+| 1 | `check` would have refused a call that succeeded. |
+| 2 | An option or a file is bad, or there's a second `-p`. |
+| 3 | A run couldn't start or finish, so there's no policy or verdict. |
+| 101 | Output was lost, as on a full disk, where the code would have been 0. It's also the code if one of the command's own checks fails. |
+
 ## What's proved and what's tested
 
 The proofs run from a traced call to the printed policy, and from a policy's text to `check`'s verdict. They take the tracer's word for which file a call used and whether it was the run's own, and they're about runs that don't crash the command itself.
@@ -131,23 +160,20 @@ Below, a path counts as read, written and so on when a successful call needed th
 The compiler checks that a simulated run reaches nothing outside itself, and the command's limits let it read only the files that you name.
 
 ### Only tested
-- Taking the right bytes and flags from a program's memory, and resolving its paths from the right working folder.
-- Following handles through `dup`, `fork` and `exec`, against the bytes that generated programs really read and the files that really grow.
-- Following each file through its renames, and knowing which are the run's own, against a plain model.
-- That a run which reads what a file held at the start needs `read` on its first path, against the bytes that generated programs really read.
-- That each run gets its limit from `--max-disk` and ends at a refused write, and when a deleted file's space is freed. Generated runs have to end at the same call as a plain model.
-- That the kernel changes a file only for a call that needs that kind of change.
-- That the command passes every call to the recorder or the check, along with the starting programs, the options and the policy file's rules.
-- That the command turns `check`'s verdict, a bad file or an unfinished run into the right exit code.
-- That a second policy is refused, and so is a machine file's path that runs into a `#`.
-- That `learn` and `check` tell of each run's crashes, against the plans and traces of generated runs.
-- That a folder does widen when it should, and that the order of the runs doesn't change the rules. For generated sets of runs, the printed policy has to allow just the uses of files that a plain model does, and stay the same when the runs are reversed.
-- That a tree is learned when it should be, that the highest one replaces the rules below it, and that a private path stops no more than it has to. Generated sets of uses have to earn just the rules that a plain model gives, in either order.
-- That an output folder widens when it should, against plain models, and that `--output` changes nothing but `write`, `create` and `delete` below its paths. Generated trainings are learned with and without it, and the policies compared.
-- Which rules are errors because no call could match them, and that `learn` never prints one. Generated programs have to pass their own policy, and fail it if any one rule is dropped.
-- The evidence's counts, examples and lists of names, the text of `check`'s report, and what `trace` and `tree` print.
-- That a hung run's lines are out within a second, with a simulated clock and by killing the built command. It's only true while the calls take up to 100 ms each, which one that copies hundreds of megabytes may not.
-- The assembler, the processor's results and the rest of the kernel.
+These follow a run from the machine to the command's answer. A plain model is a short, slow version of a rule, which the tests compare with the real code on generated cases.
+
+- **Running a program.** The assembler, the processor's results and most of the kernel are only tested. That includes the rule that the kernel changes a file only for a call that needs that kind of change.
+- **The limit on the disk.** Tests check that each run gets its limit from `--max-disk` and ends at a refused write, and when a deleted file's space is freed. Generated runs have to end at the same call as a plain model.
+- **Tracing calls.** Tests check that the right bytes and flags are taken from a program's memory, and that its paths are resolved from the right working folder. Following handles through `dup`, `fork` and `exec` is tested against the bytes that generated programs really read and the files that really grow.
+- **Following renames.** A plain model checks that each file is followed through its renames, and which files are the run's own. Generated programs check that a run which really reads what a file held at the start needs `read` on its first path.
+- **Widening when it should.** The proofs say that a wide rule is never learned too soon, but only tests say that it's learned when it's earned.
+  - For folders, the policy for a generated set of runs has to allow just the uses of files that a plain model does, and stay the same when the runs are reversed.
+  - For trees, generated sets of uses have to earn just the rules that a plain model gives, in either order. That checks that the highest tree replaces the rules below it, and that a private path stops no more than it has to.
+  - Output folders are checked against plain models too. Generated trainings are learned with and without `--output`, which may change nothing but `write`, `create` and `delete` below its paths.
+- **Refusing bad input.** Tests check which rules are errors because no call could match them, and that `learn` never prints one. Generated programs have to pass their own policy, and fail it if any one rule is dropped. Tests also check that a second policy is refused, and so is a machine file's path that runs into a `#`.
+- **Joining the parts.** Only tests show that the command passes every call to the recorder or the check, along with the starting programs, the options and the policy file's rules. The same goes for turning `check`'s verdict, a bad file or an unfinished run into the right exit code.
+- **What's printed.** The evidence's counts, examples and lists of names are only tested, as are the text of `check`'s report and what `trace` and `tree` print. The comments on crashes are tested against the plans and traces of generated runs.
+- **Hung runs.** Tests check that a hung run's lines are out within a second, with a simulated clock and by killing the built command. That's only true while the calls take up to 100 ms each, which one that copies hundreds of megabytes may not.
 
 ### Checked as it runs
 Indexes and sums that aren't proved safe are checked, as when the tree is built or the tracer looks up a process. If one of those checks fails, the command stops with the exit code 101.
@@ -155,3 +181,7 @@ Indexes and sums that aren't proved safe are checked, as when the tree is built 
 ## Speed
 
 On one core it simulates about 300 million instructions, or learns or checks about 15 million calls, a second. Checking a run against 900,000 rules took 0.6 seconds, which includes reading and compiling them. Learning trees from 900,000 subfolders took about 5 seconds, which is no longer than without `--tree-at`.
+
+## Working on it
+
+`stet prove --thorough` proves the claims, and `stet test --thorough --scripts` runs the tests. A module's tests are beside it in src/. src/main.tests and src/end_to_end/ run the whole command, with a file for each subject, and the scripts in test/ run the built one.
