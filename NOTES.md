@@ -19,7 +19,6 @@ They all hold with any mix of trees, private paths and output folders.
 ## Other rules
 
 ### What a call needs
-- An open for both reading and writing needs only `read`, unless it truncates or has CREATE. Each write through its handle needs `write`.
 - A file stays a run's own through renames, and that doesn't pass to another file that takes its path, or to the next run. Opening an existing file with CREATE doesn't make it the run's own.
 - Starting a run's first program earns no `exec` rule, and needs none in `check`.
 - One policy covers every process of a run.
@@ -39,10 +38,10 @@ They all hold with any mix of trees, private paths and output folders.
 - A tree is sorted where its folder's `*` would be. Its last comment names the direct subfolders in its evidence, in the order of their first use, including any that only a rename needed `read` in.
 
 ### What holds a wide rule back
-- Except in an output folder, `write`, `create` or `delete` widens only if each file in the folder, or for a tree at any depth below it, that was read, run or passed to `stat` was also changed in that way, by any training run.
+- An input holds back a tree from any depth below it, and whichever training run used it.
 - The program that a training run starts with counts as a file that was run, however its path is spelled, and even if it makes no call.
 - Renaming a file protects its source as one that was read, unless it's the run's own.
-- A file that was only read or run holds back an output folder's tree from any depth. A page that was read and rewritten doesn't hold back an output folder's `delete`, and one that was renamed holds back nothing there.
+- A page that was read and rewritten doesn't hold back an output folder's `delete`, and one that was renamed holds back nothing there.
 - A file that's opened with CREATE and only read holds back an output folder's `write` and `delete`, even if that open made it.
 - A folder above an `--output` path isn't an output folder, so the files in the output folder can hold back its tree.
 - Uses at or near a private path get the widest rules that don't cover it, so `--private /` leaves only exact rules. Renaming a private path earns the exact `read` that it needs.
